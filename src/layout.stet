@@ -1,0 +1,15 @@
+// Where things are in the memory, by page address.
+import ./page { Address }
+
+pub const staging_flag = 1
+pub const applying_flag = 2
+pub const manifest = 3
+pub const first_slot = 4
+pub const slot_count = 59
+
+// The two copies of the state are kept apart, with the journal between them.
+pub const state_copies: [Address; 2] = [0, first_slot + slot_count]
+
+pub const first_log_page = first_slot + slot_count + 1
+
+pub fn is_in_journal(address: Address) -> Bool { staging_flag <= address < first_slot + slot_count }
