@@ -1,7 +1,7 @@
 // The probe's memory: a file of pages, and a computer that can be told to reset in mid-write.
 import io
 import ./hamming { Block }
-import ./page { Address, Page }
+import ./page { Address }
 
 // The simulated reset. Nothing more reaches the memory after it.
 pub type Reset {}
@@ -15,7 +15,7 @@ pub type Memory { file: io.File, pub readonly page_count: Size, bytes_until_rese
 fn file_in(folder: Path) -> Path { "{folder}/memory" }
 
 // Makes the whole memory or none of it, and refuses to replace one.
-pub fn create(folder: Path, page_count: Size, page_at: fn(Address) -> Page) {
+pub fn create(folder: Path, page_count: Size, block_at: fn(Address) -> Block) {
   require page_count <= page.max_count
 
   io.make_folders(folder)
@@ -24,7 +24,7 @@ pub fn create(folder: Path, page_count: Size, page_at: fn(Address) -> Page) {
   if io.exists(path) { fail io.error(path, :exists) }
   io.save_with(
     path,
-    add => for address in 0..page_count { add(page.to_bytes(page_at(address).block)) },
+    add => for address in 0..page_count { add(page.to_bytes(block_at(address))) },
   )
 }
 

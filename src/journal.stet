@@ -1,0 +1,139 @@
+// The protected scratch area, through which every write goes. A commit has five steps, with a sync
+// after each:
+//
+//   1. Raise the staging flag.
+//   2. Copy the pages to the scratch slots, and their checksums to the manifest.
+//   3. Raise the applying flag. From here on, the commit will be finished whatever happens.
+//   4. Write the pages where they belong, and lower the staging flag.
+//   5. Lower the applying flag.
+//
+// So a reset can only tear the scratch area while the first flag is up, and other pages while the
+// second is. Damage that no flag accounts for is radiation.
+//
+// A torn page may still be readable, with no margin left for a flip. So recovery never relies on a
+// flag as it finds it, but writes it again before it touches what that flag guards.
+import ./findings { Finding }
+import ./flag
+import ./hamming { Block }
+import ./layout { applying_flag, staging_flag }
+import ./memory { Memory }
+import ./page { Address, Page }
+
+pub const max_pages = layout.slot_count
+
+// Writes each page to its own address. After a reset and `recover`, all are written or none is.
+pub fn commit(edit memory: Memory, pages: [Page]) {
+  require pages.size <= max_pages, pages.all(each => is_writable(memory, each.address()))
+
+  // If the last commit's final sync failed, this flag may only seem to be lowered.
+  memory.write(applying_flag, flag.lowered(applying_flag))
+  raise(edit memory, staging_flag)
+
+  var checksums = List<u8>()
+  for slot, each in pages {
+    memory.write(layout.first_slot + slot, each.block)
+    checksums.put_le64(each.checksum())
+  }
+
+  memory.write(layout.manifest, Page.new(layout.manifest, checksums).block)
+  memory.sync()
+  apply(edit memory, pages)
+}
+
+// Finishes or abandons a commit that a reset interrupted. Call it before reading anything else.
+pub fn recover(edit memory: Memory) -> List<Finding> {
+  staging = flag.read(staging_flag, memory.read(staging_flag))
+  applying = flag.read(applying_flag, memory.read(applying_flag))
+
+  var found = List<Finding>()
+  if applying.is_raised() {
+    found.push(:recovered)
+    staged = read_staged(memory, edit found)
+    apply(edit memory, staged)
+    return found
+  }
+
+  if applying is :barely_lowered { lower(edit memory, applying_flag) }
+  if staging is not :lowered(_) {
+    found.push(:abandoned)
+    wipe_scratch(edit memory)
+  } else if applying is :barely_lowered {
+    found.push(:recovered)
+  }
+
+  found
+}
+
+// What a new memory has at an address in the journal.
+pub fn initial_block(address: Address) -> Block {
+  if address == staging_flag or address == applying_flag {
+    flag.lowered(address)
+  } else {
+    Page.blank(address).block
+  }
+}
+
+fn is_writable(memory: Memory, address: Address) -> Bool {
+  address < memory.page_count and not layout.is_in_journal(address)
+}
+
+// Steps 3 to 5. It writes even a page that looks right, since that may never have been synced.
+fn apply(edit memory: Memory, pages: [Page]) {
+  raise(edit memory, applying_flag)
+  for each in pages { memory.write(each.address(), each.block) }
+  lower(edit memory, staging_flag)
+  lower(edit memory, applying_flag)
+}
+
+// Returns the pages of the staged commit, apart from any that radiation has destroyed.
+fn read_staged(memory: Memory, edit found: List<Finding>) -> List<Page> {
+  checksums = read_manifest(memory) else {
+    found.push(:lost(layout.manifest))
+    return []
+  }
+
+  var pages = List<Page>()
+  for slot, checksum in checksums {
+    address = layout.first_slot + slot
+    if page.mend(memory.read(address)) is some(staged)
+        and staged.checksum() == checksum
+        and is_writable(memory, staged.address()) {
+      pages.push(staged)
+    } else {
+      found.push(:lost(address))
+    }
+  }
+
+  pages
+}
+
+fn read_manifest(memory: Memory) -> List<u64>? {
+  manifest = try page.mend(memory.read(layout.manifest))
+  payload = manifest.payload()
+  if manifest.address() != layout.manifest or payload.size > 8 * max_pages { return none }
+  List.filled_by(payload.size / 8, slot => payload.load_le64(8 * slot))
+}
+
+fn wipe_scratch(edit memory: Memory) {
+  raise(edit memory, staging_flag)
+
+  // The manifest goes first, so that it never lists a commit of which only some slots are left.
+  memory.write(layout.manifest, Page.blank(layout.manifest).block)
+  memory.sync()
+  for address in layout.first_slot..layout.first_slot + layout.slot_count {
+    memory.write(address, Page.blank(address).block)
+  }
+
+  memory.sync()
+  lower(edit memory, staging_flag)
+}
+
+fn raise(edit memory: Memory, address: Address) {
+  memory.write(address, flag.raised(address))
+  memory.sync()
+}
+
+fn lower(edit memory: Memory, address: Address) {
+  memory.write(address, flag.lowered(address))
+  memory.sync()
+}
