@@ -40,28 +40,38 @@ pub fn commit(edit memory: Memory, pages: [Page]) {
   apply(edit memory, pages)
 }
 
-// Finishes or abandons a commit that a reset interrupted. Call it before reading anything else.
+// Finishes or abandons a commit that a reset interrupted, and repairs the journal's own pages. Call
+// it before reading anything else. It writes nothing unless it finds something.
 pub fn recover(edit memory: Memory) -> List<Finding> {
   staging = flag.read(staging_flag, memory.read(staging_flag))
   applying = flag.read(applying_flag, memory.read(applying_flag))
 
   var found = List<Finding>()
-  if applying.is_raised() {
-    found.push(:recovered)
-    staged = read_staged(memory, edit found)
-    apply(edit memory, staged)
+  if staging.flips() > 0 { found.push(:corrected(staging_flag, staging.flips())) }
+  if applying.flips() > 0 { found.push(:corrected(applying_flag, applying.flips())) }
+
+  // This was torn while the scratch area was whole, so it's settled before that's touched.
+  if applying is :barely_lowered { lower(edit memory, applying_flag) }
+
+  if not applying.is_raised() and staging is not :lowered(_) {
+    // The scratch area may be torn, so its damage says nothing about radiation.
+    found.push(:abandoned)
+    wipe_scratch(edit memory)
+    if applying.flips() > 0 { lower(edit memory, applying_flag) }
     return found
   }
 
-  if applying is :barely_lowered { lower(edit memory, applying_flag) }
-  if staging is not :lowered(_) {
-    found.push(:abandoned)
-    wipe_scratch(edit memory)
-  } else if applying is :barely_lowered {
-    found.push(:recovered)
+  var destroyed = List<Address>()
+  if applying is not :lowered(_) { found.push(:recovered) }
+  if applying.is_raised() {
+    staged = read_staged(memory, edit destroyed)
+    apply(edit memory, staged)
+  } else if not found.is_empty() {
+    lower(edit memory, applying_flag)
+    lower(edit memory, staging_flag)
   }
 
-  found
+  found + mend_scratch(edit memory, destroyed)
 }
 
 // What a new memory has at an address in the journal.
@@ -86,9 +96,9 @@ fn apply(edit memory: Memory, pages: [Page]) {
 }
 
 // Returns the pages of the staged commit, apart from any that radiation has destroyed.
-fn read_staged(memory: Memory, edit found: List<Finding>) -> List<Page> {
+fn read_staged(memory: Memory, edit destroyed: List<Address>) -> List<Page> {
   checksums = read_manifest(memory) else {
-    found.push(:lost(layout.manifest))
+    destroyed.push(layout.manifest)
     return []
   }
 
@@ -100,7 +110,7 @@ fn read_staged(memory: Memory, edit found: List<Finding>) -> List<Page> {
         and is_writable(memory, staged.address()) {
       pages.push(staged)
     } else {
-      found.push(:lost(address))
+      destroyed.push(address)
     }
   }
 
@@ -112,6 +122,30 @@ fn read_manifest(memory: Memory) -> List<u64>? {
   payload = manifest.payload()
   if manifest.address() != layout.manifest or payload.size > 8 * max_pages { return none }
   List.filled_by(payload.size / 8, slot => payload.load_le64(8 * slot))
+}
+
+// Between commits the scratch area holds nothing that's needed, so it's mended by wiping it.
+// `destroyed` lists the pages of it that a recovery did need, and couldn't read.
+fn mend_scratch(edit memory: Memory, destroyed: [Address]) -> List<Finding> {
+  var found = List<Finding>()
+  for address in layout.manifest..layout.first_slot + layout.slot_count {
+    block = memory.read(address)
+    if destroyed.has(address) {
+      found.push(:lost(address))
+    } else if page.mend(block) is some(mended) {
+      flips = hamming.distance(block, mended.block)
+      if flips > 0 { found.push(:corrected(address, flips)) }
+    } else {
+      found.push(:rebuilt(address))
+    }
+  }
+
+  if not found.is_empty() {
+    lower(edit memory, applying_flag)  // For the same reason as in `commit`.
+    wipe_scratch(edit memory)
+  }
+
+  found
 }
 
 fn wipe_scratch(edit memory: Memory) {

@@ -93,3 +93,79 @@ test "power cuts that garble a commit and then its recovery leave the old pages 
   expect boot().all(finding => finding is :recovered | :abandoned)
   expect holds(2) or (holds(1) and not is_acknowledged)
 }
+
+const journal_end = layout.first_slot + layout.slot_count
+
+fn corrected_bits(found: [Finding]) -> Int {
+  found.sum(finding => if finding is :corrected(_, bits) { bits } else { 0 })
+}
+
+test "a flip in any page of an idle journal is reported as radiation, once" {
+  set_up()
+  address = each(staging_flag..journal_end)
+  faults.flip(address, 100 * address)
+  expect boot() == [:corrected(address, 1)]
+  expect boot(reset_after: 0) == [] and holds(1)
+}
+
+test "two flips in a word of an idle journal lose nothing, and aren't taken for a reset" {
+  set_up()
+  for address in staging_flag..=layout.first_slot { faults.destroy(address) }
+  expect boot() == [
+    :corrected(staging_flag, 2),
+    :corrected(applying_flag, 2),
+    :rebuilt(layout.manifest),
+    :rebuilt(layout.first_slot),
+  ]
+  expect boot(reset_after: 0) == [] and holds(1)
+}
+
+test "a torn page is recovered from a journal that has a flip in every word" (seed: Int) {
+  set_up()
+  expect commit_version(2, reset_after: 6 * page.size + 500) fails memory.Reset {}
+  faults.flip_every_word(staging_flag, journal_end, seed)
+
+  found = boot()
+  expect found.has(:recovered) and holds(2)
+  expect corrected_bits(found) == 64 * (journal_end - staging_flag)
+  expect boot(reset_after: 0) == []
+}
+
+test "a slot that's destroyed while it's needed is reported, and its page is left as it was" {
+  set_up()
+  expect commit_version(2, reset_after: 6 * page.size) fails memory.Reset {}
+  faults.destroy(layout.first_slot)
+
+  expect boot() == [:recovered, :lost(layout.first_slot)]
+  opened = memory.open("probe")
+  expect opened.read(targets[0]) == version(1)[0].block
+  expect opened.read(targets[1]) == version(2)[1].block
+}
+
+test "a manifest that's destroyed while it's needed is reported, and nothing is guessed" {
+  set_up()
+  expect commit_version(2, reset_after: 6 * page.size) fails memory.Reset {}
+  faults.destroy(layout.manifest)
+  expect boot() == [:recovered, :lost(layout.manifest)] and holds(1)
+}
+
+// The flips come after one of the resets, so they land on torn pages as well as whole ones.
+test "resets in a commit and in its recoveries, with flips between, leave the old pages or the new" (
+  seed: Int,
+) {
+  set_up()
+  var rng = random.new(seed)
+  written = rng.below(commit_writes) * page.size + faults.cuts[rng.below(faults.cuts.size)]
+  expect commit_version(2, reset_after: written) fails memory.Reset {}
+
+  irradiated_turn = rng.below(3)
+  for turn in 0..3 {
+    if turn == irradiated_turn { faults.flip_every_word(staging_flag, journal_end, seed) }
+    budget = rng.below(7) * page.size + faults.cuts[rng.below(faults.cuts.size)]
+    _ = boot(reset_after: budget) catch memory.Reset(_) { [] }
+  }
+
+  expect not boot().any(finding => finding is :lost(_))
+  expect holds(2) or (holds(1) and written < 6 * page.size)
+  expect boot(reset_after: 0) == []
+}
