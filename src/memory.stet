@@ -7,7 +7,7 @@ import ./page { Address }
 pub type Reset {}
 
 // The file's size isn't that of any memory.
-pub type WrongSize {}
+pub data WrongSize {}
 
 pub type Memory { file: io.File, pub readonly page_count: Size, bytes_until_reset: Size? }
   where page_count <= page.max_count

@@ -1,0 +1,44 @@
+// What the store knows about itself. It fits in one page, and every commit saves it twice.
+import bytes { Bytes }
+import ./findings { Finding }
+import ./layout
+import ./page
+import ./samples { chunk_capacity }
+import ./schedule
+
+// Each of the patrol's regions needs a page, and each page needs an address.
+pub type LogPages = Int where schedule.region_count <= it <= page.max_count - layout.first_log_page
+
+pub data State {
+  log_pages: LogPages,
+
+  // Where the log ends, in bytes of chunk text. An append happens when these two are saved.
+  log_size: Size = 0,
+  samples: Size = 0,
+
+  totals: Totals = Totals {},
+} where log_size <= log_pages * chunk_capacity
+
+pub State is Bytes { is_saved = true }
+
+// Over the store's whole life.
+pub data Totals {
+  corrected_bits: Size = 0,
+  rebuilt_pages: Size = 0,
+  recovered_writes: Size = 0,
+  abandoned_writes: Size = 0,
+}
+
+pub fn State.used_pages(self) -> Size { @log_size.ceil_div(chunk_capacity) }
+
+pub fn State.capacity(self) -> Size { @log_pages * chunk_capacity }
+
+pub fn Totals.count(edit self, finding: Finding) {
+  match finding {
+    :corrected(_, bits) => @corrected_bits += bits
+    :rebuilt(_) => @rebuilt_pages += 1
+    :recovered => @recovered_writes += 1
+    :abandoned => @abandoned_writes += 1
+    :lost(_) => {}  // It's found again at every visit, so it can't just be added up.
+  }
+}

@@ -1,0 +1,106 @@
+// The storage engine: a log of samples in pages that mend themselves.
+//
+// After a reset or a failure of the disk, drop the Store and open it again, as a reboot would.
+import bytes
+import ./findings { Finding }
+import ./hamming
+import ./journal
+import ./layout { first_log_page }
+import ./memory { Memory }
+import ./page { Address, Page }
+import ./state { LogPages, State }
+
+// The file holds something else, so nothing has been written to it.
+pub type NotAStore {}
+
+// Both copies of the state are beyond repair.
+pub type StateLost {}
+
+pub type Store {
+  memory: Memory,
+  pub readonly state: State,
+  queued: List<Page> = [],      // for the next commit
+  unsaved: List<Finding> = [],  // whose repairs and counts wait for the next commit
+  saved: List<Finding> = [],
+}
+
+pub fn create(folder: Path, log_pages: LogPages) {
+  payload = bytes.encode(State { log_pages })
+  memory.create(folder, first_log_page + log_pages, address => {
+    if layout.is_in_journal(address) { return journal.initial_block(address) }
+    Page.new(address, if address < first_log_page { payload[..] } else { [] }).block
+  })
+}
+
+// Boots: recovers from any reset, and repairs the journal and the state.
+pub fn open(folder: Path, reset_after: Size? = none) -> Store {
+  var opened = memory.open(folder, reset_after)
+  log_pages = LogPages.of(opened.page_count - first_log_page) else fail memory.WrongSize {}
+  if not has_own_page(opened) { fail NotAStore {} }
+
+  var found = journal.recover(edit opened)
+  state = read_state(opened, edit found) else fail StateLost {}
+  if state.log_pages != log_pages { fail memory.WrongSize {} }
+
+  var store = Store { memory: opened, state }
+  for finding in found { store.note(finding) }
+  store.save_findings()
+  store
+}
+
+// Returns what has been found, and dealt with durably, since the last call.
+pub fn Store.take_findings(edit self) -> List<Finding> { replace(edit @saved, []) }
+
+// No one page can be trusted to survive, so any page before the log will do as a signature.
+fn has_own_page(opened: Memory) -> Bool {
+  for address in 0..first_log_page {
+    if page.mend(opened.read(address)) is not none { return true }
+  }
+
+  false
+}
+
+// A page as it was written, and how many of its bits have flipped since.
+data Mended { page: Page, flips: Size }
+
+// Returns none if the page is beyond repair. A sound page in the wrong place counts as that too.
+fn read_page(opened: Memory, address: Address) -> Mended? {
+  block = opened.read(address)
+  mended = try page.mend(block)
+  if mended.address() != address { return none }
+  Mended { page: mended, flips: hamming.distance(block, mended.block) }
+}
+
+// The next commit repairs any damage that this finds, since it writes both copies.
+fn read_state(opened: Memory, edit found: List<Finding>) -> State? {
+  var best: State? = none
+  for address in layout.state_copies {
+    if read_page(opened, address) is some(mended)
+        and bytes.try_decode<State>(mended.page.payload()) is some(state) {
+      if mended.flips > 0 { found.push(:corrected(address, mended.flips)) }
+      if best is none { best = state }
+    } else {
+      found.push(:rebuilt(address))
+    }
+  }
+
+  best
+}
+
+fn Store.note(edit self, finding: Finding) {
+  @state.totals.count(finding)
+  @unsaved.push(finding)
+}
+
+// Writes the queued pages and the state, all or nothing.
+fn Store.commit(edit self) {
+  payload = bytes.encode(@state)
+  for address in layout.state_copies { @queued.push(Page.new(address, payload)) }
+  journal.commit(edit @memory, @queued)
+  @queued.clear()
+  @saved.append(replace(edit @unsaved, []))
+}
+
+fn Store.save_findings(edit self) {
+  if not @unsaved.is_empty() { @commit() }
+}
