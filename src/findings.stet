@@ -7,6 +7,7 @@ pub type Finding =
   | lost(Address)                   // Radiation beyond repair.
   | recovered                       // A reset, after the journal had the whole write.
   | abandoned                       // A reset, before the write had changed anything.
+  | undone  // A reset, between the commits of a long append.
 
 pub fn Finding.line(self) -> Text {
   match self {
@@ -15,5 +16,6 @@ pub fn Finding.line(self) -> Text {
     :lost(address) => "page {address}: beyond repair"
     :recovered => "reset: recovered an interrupted write from the journal"
     :abandoned => "reset: abandoned a write that hadn't changed anything yet"
+    :undone => "reset: undid an append that had only been partly stored"
   }
 }

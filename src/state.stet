@@ -16,8 +16,11 @@ pub data State {
   log_size: Size = 0,
   samples: Size = 0,
 
+  // No page from this one on has been written. It's only past the log's end during a long append.
+  written_pages: Size = 0,
+
   totals: Totals = Totals {},
-} where log_size <= log_pages * chunk_capacity
+} where log_size <= log_pages * chunk_capacity, written_pages <= log_pages
 
 pub State is Bytes { is_saved = true }
 
@@ -38,7 +41,7 @@ pub fn Totals.count(edit self, finding: Finding) {
     :corrected(_, bits) => @corrected_bits += bits
     :rebuilt(_) => @rebuilt_pages += 1
     :recovered => @recovered_writes += 1
-    :abandoned => @abandoned_writes += 1
+    :abandoned | :undone => @abandoned_writes += 1
     :lost(_) => {}  // It's found again at every visit, so it can't just be added up.
   }
 }

@@ -1,6 +1,8 @@
 // The storage engine: a log of samples in pages that mend themselves.
 //
 // After a reset or a failure of the disk, drop the Store and open it again, as a reboot would.
+part store_log
+
 import bytes
 import ./findings { Finding }
 import ./hamming
@@ -8,6 +10,7 @@ import ./journal
 import ./layout { first_log_page }
 import ./memory { Memory }
 import ./page { Address, Page }
+import ./samples { Assembler, Chunk, Gap, Position, chunk_capacity }
 import ./state { LogPages, State }
 
 // The file holds something else, so nothing has been written to it.
@@ -23,6 +26,9 @@ pub type Store {
   unsaved: List<Finding> = [],  // whose repairs and counts wait for the next commit
   saved: List<Finding> = [],
 }
+
+// A commit always has room for the copies of the state.
+const max_queued = journal.max_pages - layout.state_copies.size
 
 pub fn create(folder: Path, log_pages: LogPages) {
   payload = bytes.encode(State { log_pages })
@@ -44,6 +50,7 @@ pub fn open(folder: Path, reset_after: Size? = none) -> Store {
 
   var store = Store { memory: opened, state }
   for finding in found { store.note(finding) }
+  store.undo_unfinished_append()
   store.save_findings()
   store
 }
@@ -85,6 +92,26 @@ fn read_state(opened: Memory, edit found: List<Finding>) -> State? {
   }
 
   best
+}
+
+// Reads a page of the log, and queues its repair if it needs one. A page that's beyond repair is
+// left as it is, in case someone can make more of it.
+fn Store.inspect(edit self, index: Size) -> Page? {
+  address = first_log_page + index
+  mended = try read_page(@memory, address)
+  if mended.flips > 0 {
+    @queue(mended.page)
+    @note(:corrected(address, mended.flips))
+  }
+
+  mended.page
+}
+
+// Any commit that makes room comes first, so what the caller does to the state next is saved
+// together with this page.
+fn Store.queue(edit self, take written: Page) {
+  if @queued.size == max_queued { @commit() }
+  @queued.push(written)
 }
 
 fn Store.note(edit self, finding: Finding) {

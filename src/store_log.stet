@@ -1,0 +1,82 @@
+// Appending samples and reading them back.
+part of store
+
+// The samples don't fit, so none of them has been stored.
+pub data LogFull { needed_bytes: Size, free_bytes: Size }
+
+// Stores each line as a sample, durably, and all of them or none. Every line ends with a newline.
+//
+// A long append takes several commits. Only the last one touches the page where the log ended, or
+// moves that end, so until then the log reads as it did before.
+pub fn Store.append(edit self, lines: [u8]) {
+  require lines.is_empty() or lines.ends_with("\n")
+
+  if lines.is_empty() { return }
+  var (first_index, first) = @open_chunk()
+  start = first_index * chunk_capacity + first.text.size
+  free_bytes = @state.capacity() - start
+  if lines.size > free_bytes {
+    @save_findings()
+    fail LogFull { needed_bytes: lines.size, free_bytes }
+  }
+
+  var done = first.fill(lines), end = first.end(), index = first_index + 1
+  while done < lines.size {
+    var chunk = Chunk { start: end }
+    done += chunk.fill(lines[done..])
+    end = chunk.end()
+    @queue(Page.new(first_log_page + index, chunk.to_payload()))
+    index += 1
+    @state.written_pages = index
+  }
+
+  @queue(Page.new(first_log_page + first_index, first.to_payload()))
+  @state.written_pages = index
+  @state.log_size = start + lines.size
+  @state.samples = end.samples
+  @commit()
+}
+
+// Passes every sample that survives to `deliver`, in order and with its number, and returns the
+// others. It repairs the pages that it reads.
+pub fn Store.read<E>(edit self, deliver: fn(Int, [u8]) fails E) -> List<Gap> {
+  var assembler = Assembler.new()
+  for index in 0..@state.used_pages() {
+    if @read_chunk(index) is some(chunk) { assembler.add(chunk, deliver) }
+  }
+
+  @save_findings()
+  assembler.finish(@state.samples)
+}
+
+// Returns the chunk that the next sample starts in, and its page. That's a new one if the last is
+// full or lost.
+fn Store.open_chunk(edit self) -> (Size, Chunk) {
+  (index, used) = (@state.log_size / chunk_capacity, @state.log_size % chunk_capacity)
+  end = Position { samples: @state.samples }
+  if used > 0 and @read_chunk(index) is some(last) and last.end() == end { return (index, last) }
+  (@state.used_pages(), Chunk { start: end })
+}
+
+// The state has the last word on where the log ends. A page can only hold more than that if the
+// journal was destroyed in mid-commit.
+fn Store.read_chunk(edit self, index: Size) -> Chunk? {
+  sound = @inspect(index) else {
+    @note(:lost(first_log_page + index))
+    return none
+  }
+
+  var chunk = try Chunk.from_payload(sound.payload())
+  chunk.text.truncate(@state.log_size - index * chunk_capacity)
+  chunk
+}
+
+// Blanks the pages past the log's end, so that they can never be taken for samples.
+fn Store.undo_unfinished_append(edit self) {
+  used = @state.used_pages()
+  if @state.written_pages <= used { return }
+
+  for index in used..@state.written_pages { @queue(Page.blank(first_log_page + index)) }
+  @state.written_pages = used
+  @note(:undone)
+}
