@@ -3,10 +3,10 @@ import ./page { Address }
 
 pub type Finding =
   | corrected(Address, bits: Size)  // Radiation, which the codes undid.
-  | rebuilt(Address)                // Radiation beyond the codes, in a page that could be made anew.
-  | lost(Address)                   // Radiation beyond repair.
-  | recovered                       // A reset, after the journal had the whole write.
-  | abandoned                       // A reset, before the write had changed anything.
+  | rebuilt(Address)  // Radiation beyond the codes, in a page that could be made anew.
+  | lost(Address)  // Radiation beyond repair.
+  | recovered  // A reset, after the journal had the whole write.
+  | abandoned  // A reset, before the write had changed anything.
   | undone  // A reset, between the commits of a long append.
 
 pub fn Finding.line(self) -> Text {

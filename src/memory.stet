@@ -22,11 +22,10 @@ pub fn create(folder: Path, page_count: Size, block_at: fn(Address) -> Block) {
   _lock = io.lock("{folder}/")
   path = file_in(folder)
   if io.exists(path) { fail io.error(path, :exists) }
-  io.save_with(
-    path,
-    add => for address in 0..page_count { add(page.to_bytes(block_at(address))) },
-  )
+  io.save_with(path, add => for address in 0..page_count { add(page.to_bytes(block_at(address))) })
 }
+
+pub fn size_in_bytes(folder: Path) -> Size { io.open(file_in(folder)).size() }
 
 // Waits until no other command has the memory open. With `reset_after`, the computer resets when it
 // tries to write more than that many bytes.
