@@ -2,9 +2,11 @@
 import cli
 import io
 import ./findings { Finding }
+import ./layout { first_log_page }
 import ./memory
 import ./samples { Gap }
-import ./state { LogPages }
+import ./schedule
+import ./state { LogPages, State }
 import ./store { Store }
 
 // Keeps a space probe's sample log in pages that mend flipped bits.
@@ -14,10 +16,11 @@ data Options {
 }
 
 type Command =
-  | init(store: cli.File, Init)  // make an empty store in this folder
-  | append(store: cli.File)      // store each line of standard input as a sample, all or none
-  | read(store: cli.File, Read)  // print the samples
-  | status(store: cli.File)      // print the totals
+  | init(store: cli.File, Init)      // make an empty store in this folder
+  | append(store: cli.File)          // store each line of standard input as a sample, all or none
+  | read(store: cli.File, Read)      // print the samples
+  | patrol(store: cli.File, Patrol)  // visit regions of the log, and repair their pages
+  | status(store: cli.File)          // print the totals, and the regions that have had errors
 
 data Init {
   pages: LogPages = 1024,  // pages for the log, of 1 KiB each
@@ -27,8 +30,13 @@ data Read {
   numbered: Bool,  // put each sample's number and a tab before it
 }
 
+data Patrol {
+  rounds: Size = schedule.sweep_rounds,  // how many rounds to run. Any 16 in a row visit every page
+}
+
 Options is cli.Cli { reset_after as "--reset-after BYTES", command as "COMMAND" }
 Init is cli.Cli
+Patrol is cli.Cli
 Read is cli.Cli { numbered as "-n --numbered" }
 
 table Exit      | code: u8 {
@@ -76,6 +84,7 @@ fn run(options: Options) -> Exit {
     }
     :append(folder) => append(folder.path(), reset_after)
     :read(folder, read) => print_samples(folder.path(), reset_after, read.numbered)
+    :patrol(folder, patrol) => run_patrol(folder.path(), reset_after, patrol.rounds)
     :status(folder) => print_status(folder.path(), reset_after)
   }
 }
@@ -138,15 +147,57 @@ fn describe(gap: Gap) -> Text {
   }
 }
 
+// The findings are this command's whole point, so they go to standard output.
+fn run_patrol(folder: Path, reset_after: Size?, rounds: Size) -> Exit {
+  var opened = store.open(folder, reset_after), lost = Set<Int>()
+  print_new(opened.take_findings(), edit lost)
+  for _ in 0..rounds {
+    regions = opened.patrol() catch e {
+      print_new(opened.take_findings(), edit lost)
+      fail e
+    }
+
+    names = regions.map(region => "{region}").join(" ")
+    Console.print("round {opened.state.totals.rounds}: regions {names}")
+    print_new(opened.take_findings(), edit lost)
+  }
+
+  if lost.is_empty() { :ok } else { :beyond_repair }
+}
+
+// Names a lost page just once, though every visit finds it.
+fn print_new(found: [Finding], edit lost: Set<Int>) {
+  for finding in found {
+    if finding is :lost(address) {
+      if lost.has(address) { continue }
+      lost.add(address)
+    }
+
+    Console.print(finding.line())
+  }
+}
+
 fn print_status(folder: Path, reset_after: Size?) -> Exit {
   with_store(folder, reset_after, (edit opened) => {
     state = opened.state
     Console.print("samples: {state.samples}")
     Console.print("bytes used: {state.log_size} of {state.capacity()}")
+    Console.print("patrol rounds: {state.totals.rounds}")
     Console.print("corrected bits: {state.totals.corrected_bits}")
     Console.print("recovered writes: {state.totals.recovered_writes}")
     Console.print("abandoned writes: {state.totals.abandoned_writes}")
     Console.print("rebuilt pages: {state.totals.rebuilt_pages}")
+    Console.print("pages beyond repair: {state.lost_pages.sum(count => Int(count))}")
+    for region in 0..schedule.region_count { print_if_troubled(state, region) }
     :ok
   })
+}
+
+fn print_if_troubled(state: State, region: schedule.Region) {
+  (heat, lost) = (state.schedule.heat[region], state.lost_pages[region])
+  if heat == 0 and lost == 0 { return }
+
+  (from, to) = state.pages_of(region)
+  pages = "pages {first_log_page + from} to {first_log_page + to - 1}"
+  Console.print("region {region} ({pages}): heat {heat}, {lost} beyond repair")
 }

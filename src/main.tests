@@ -49,10 +49,13 @@ test "radiation and resets are reported apart, and added up" with scenarios {
     expect run_command("status probe").stdout == """
       samples: 4
       bytes used: 18 of 29696
+      patrol rounds: 0
       corrected bits: 3
       recovered writes: 1
       abandoned writes: 1
       rebuilt pages: 0
+      pages beyond repair: 0
+      region 0 (pages 64 to 64): heat 768, 0 beyond repair
 
       """
   })
@@ -68,6 +71,27 @@ test "a page beyond repair is reported with the samples that it took" with scena
       stdout: "3\trock\n",
       stderr: "page 64: beyond repair\nsamples 1 to 2 are lost\n",
     }
+  })
+}
+
+test "the patrol reports its rounds, returns to trouble, and names a lost page once"
+    with scenarios {
+  with_probe(() => {
+    flip_bits(64, [300, 364])
+    flip_bits(67, [5])
+    expect run_command("patrol probe --rounds 3") == CommandResult {
+      exit_code: 1,
+      stdout: """
+        round 1: regions 0 1
+        page 64: beyond repair
+        round 2: regions 0 2 3
+        page 67: corrected 1 bit
+        round 3: regions 0 3 4 5
+
+        """,
+    }
+
+    expect run_command("status probe").stdout.contains("\npages beyond repair: 1\n")
   })
 }
 

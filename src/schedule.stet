@@ -10,7 +10,7 @@ const extra_visits = 2
 pub const sweep_rounds = region_count / swept_per_round
 
 // Heat loses an eighth in each round, so one error draws extra visits for about 30 rounds.
-pub const heat_per_error = 256
+const heat_per_error = 256
 const max_heat = 1 << 40
 
 pub type Region = Int where 0 <= it < region_count
@@ -101,17 +101,20 @@ fn Schedule.most_urgent(self, visits: Visits) -> Region? {
   best
 }
 
-// Moves on by one round, and returns the regions to visit in it.
-pub fn Schedule.start_round(edit self) -> Visits {
-  claim result == (old self).plan()
+// Moves on by one round. Call it only once the visits have been made, so that a reset in the middle
+// of a round can't skip a region.
+pub fn Schedule.finish_round(edit self, visits: Visits) {
+  require every region in 0..region_count {
+    if rounds_until_swept(@turn, region) == 0 { visits[region] }
+  }
+
   claim every region in 0..region_count {
-    @missed[region] == if result[region] { 0 } else { old @missed[region] + 1 }
+    @missed[region] == if visits[region] { 0 } else { old @missed[region] + 1 }
   }
 
   // Old errors count for less with each round, and in the end for nothing.
   claim every region in 0..region_count { @heat[region] == old @heat[region] * 7 / 8 }
 
-  visits = @plan()
   var heat = @heat, missed = @missed
   for region in 0..region_count {
     heat[region] = @heat[region] * 7 / 8
@@ -119,7 +122,6 @@ pub fn Schedule.start_round(edit self) -> Visits {
   }
 
   self = Schedule { turn: (@turn + 1) % sweep_rounds, heat, missed }
-  visits
 }
 
 // Heat stops at a level that takes billions of errors to reach.
@@ -132,4 +134,20 @@ pub fn Schedule.note_errors(edit self, region: Region, errors: u32) {
   claim @missed == old @missed
 
   @heat[region] = min(@heat[region] + Int(errors) * heat_per_error, max_heat)
+}
+
+// A region's pages run from its first up to the next region's first.
+pub fn first_page(region: Int, page_count: u32) -> Int {
+  require 0 <= region <= region_count
+
+  (region * page_count).ceil_div(region_count)
+}
+
+pub fn region_of(index: Int, page_count: u32) -> Region {
+  require 0 <= index < page_count
+
+  // Every page is in a region, and its errors heat that one.
+  claim first_page(result, page_count) <= index < first_page(result + 1, page_count)
+
+  index * region_count / page_count
 }

@@ -4,10 +4,10 @@ import ./findings { Finding }
 import ./layout
 import ./page
 import ./samples { chunk_capacity }
-import ./schedule
+import ./schedule { Schedule, region_count }
 
 // Each of the patrol's regions needs a page, and each page needs an address.
-pub type LogPages = Int where schedule.region_count <= it <= page.max_count - layout.first_log_page
+pub type LogPages = Int where region_count <= it <= page.max_count - layout.first_log_page
 
 pub data State {
   log_pages: LogPages,
@@ -19,6 +19,11 @@ pub data State {
   // No page from this one on has been written. It's only past the log's end during a long append.
   written_pages: Size = 0,
 
+  schedule: Schedule = Schedule.new(),
+
+  // How many pages of each region were beyond repair at its last visit.
+  lost_pages: [u32; region_count] = [0; region_count],
+
   totals: Totals = Totals {},
 } where log_size <= log_pages * chunk_capacity, written_pages <= log_pages
 
@@ -26,6 +31,7 @@ pub State is Bytes { is_saved = true }
 
 // Over the store's whole life.
 pub data Totals {
+  rounds: Size = 0,
   corrected_bits: Size = 0,
   rebuilt_pages: Size = 0,
   recovered_writes: Size = 0,
@@ -35,6 +41,16 @@ pub data Totals {
 pub fn State.used_pages(self) -> Size { @log_size.ceil_div(chunk_capacity) }
 
 pub fn State.capacity(self) -> Size { @log_pages * chunk_capacity }
+
+// The region's pages, counted from the start of the log. The second number is past its end.
+pub fn State.pages_of(self, region: schedule.Region) -> (Size, Size) {
+  pages = u32(@log_pages)
+  (schedule.first_page(region, pages), schedule.first_page(region + 1, pages))
+}
+
+pub fn State.note_errors(edit self, index: Size, errors: u32) {
+  @schedule.note_errors(schedule.region_of(index, u32(@log_pages)), errors)
+}
 
 pub fn Totals.count(edit self, finding: Finding) {
   match finding {

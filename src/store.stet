@@ -1,7 +1,7 @@
 // The storage engine: a log of samples in pages that mend themselves.
 //
 // After a reset or a failure of the disk, drop the Store and open it again, as a reboot would.
-part store_log
+part store_log, store_patrol
 
 import bytes
 import ./findings { Finding }
@@ -11,6 +11,7 @@ import ./layout { first_log_page }
 import ./memory { Memory }
 import ./page { Address, Page }
 import ./samples { Assembler, Chunk, Gap, Position, chunk_capacity }
+import ./schedule { Region, region_count }
 import ./state { LogPages, State }
 
 // The file holds something else, so nothing has been written to it.
@@ -102,6 +103,7 @@ fn Store.inspect(edit self, index: Size) -> Page? {
   if mended.flips > 0 {
     @queue(mended.page)
     @note(:corrected(address, mended.flips))
+    @state.note_errors(index, u32(mended.flips))
   }
 
   mended.page

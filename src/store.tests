@@ -132,3 +132,99 @@ test "a reset in an append of two commits leaves all of it or none" {
     expect contents() == Contents { text: "first\n" + long }
   }
 }
+
+fn patrol(rounds: Int, reset_after: Size? = none) -> List<Finding> {
+  var store = open("probe", reset_after)
+  for _ in 0..rounds { _ = store.patrol() }
+  store.take_findings()
+}
+
+fn saved_state() -> State {
+  store = open("probe")
+  store.state
+}
+
+fn log_image() -> List<u8> { copy faults.image()[first_log_page * page.size..] }
+
+test "any 16 rounds restore every page to the bit, however the pages divide into regions" {
+  log_pages = each(32, 33, 63, 100)
+  create("probe", log_pages)
+  append(line_of("a", 5000))
+  _ = patrol(5)
+  before = log_image()
+  faults.flip_every_word(0, first_log_page + log_pages, 1)
+
+  expect patrol(16).size == first_log_page + log_pages
+  expect log_image() == before
+  expect saved_state().totals.corrected_bits == 64 * (first_log_page + log_pages)
+}
+
+test "a round checks the journal and the state again, without a reboot" {
+  create("probe", 32)
+  var store = open("probe")
+  faults.flip(0, 1)
+  faults.flip(layout.first_slot + 9, 1)
+  _ = store.patrol()
+  expect store.take_findings() == [:corrected(layout.first_slot + 9, 1), :corrected(0, 1)]
+}
+
+test "errors that a read finds bring the patrol to their region" {
+  create("probe", 64)
+  append(line_of("a", 50 * chunk_capacity))
+  faults.flip(first_log_page + 41, 0)
+  _ = contents()
+
+  var store = open("probe")
+  expect store.patrol() == [0, 1, 20]
+}
+
+test "a ruined page is rebuilt if it's free, and otherwise reported and left alone" {
+  create("probe", 32)
+  append("a\n")
+  faults.destroy(first_log_page)
+  ruined = log_image()
+  faults.destroy(first_log_page + 1)
+
+  expect patrol(1) == [:lost(first_log_page), :rebuilt(first_log_page + 1)]
+  expect log_image() == ruined
+}
+
+test "an old loss stays counted, and stops heating its region" {
+  create("probe", 32)
+  append("a\n")
+  faults.destroy(first_log_page)
+  _ = patrol(70)
+
+  state = saved_state()
+  expect state.lost_pages[0] == 1 and state.schedule.heat[0] == 0
+}
+
+// The round's commit writes 12 pages. The damaged page has no margin left, and after the reset the
+// journal is left with none either.
+test "a reset at any point of a repair never makes the page worse" {
+  create("probe", 32)
+  append("precious\n")
+  sound = log_image()
+  faults.flip_every_word(first_log_page, first_log_page + 1, 1)
+  damaged = log_image()
+
+  written = each(0..12) * page.size + each(faults.cuts)
+  expect patrol(1, reset_after: written) fails memory.Reset {}
+  faults.flip_every_word(layout.staging_flag, layout.first_slot + layout.slot_count, 2)
+
+  _ = boot()
+  state = saved_state()
+  expect log_image() == if state.totals.rounds == 1 { sound } else { damaged }
+  expect contents() == Contents { text: "precious\n" } and log_image() == sound
+}
+
+test "a round that a reset interrupts is run again" {
+  create("probe", 32 * 40)
+  faults.flip_every_word(first_log_page, first_log_page + 80, 1)
+
+  // The first 57 repairs fill a commit of 124 pages, and the reset comes in the next one.
+  expect patrol(1, reset_after: 130 * page.size) fails memory.Reset {}
+  var store = open("probe")
+  expect store.patrol() == [0, 1]
+  expect store.state.totals.corrected_bits == 64 * 80
+}
