@@ -58,7 +58,6 @@ fn main() -> u8 {
       memory.Reset(_) => stop(:reset, "the computer reset")
       memory.WrongSize(_) => stop(:trouble, "the memory file has the wrong size")
       store.NotAStore(_) => stop(:trouble, "the memory file isn't a store")
-      store.StateLost(_) => stop(:beyond_repair, "both copies of the state are beyond repair")
       InputTooLarge(_) => stop(:log_full, "the log is full: the input is larger than the memory")
       store.LogFull(full) => stop(
         :log_full,

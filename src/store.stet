@@ -14,11 +14,8 @@ import ./samples { Assembler, Chunk, Gap, Position, chunk_capacity }
 import ./schedule { Region, region_count }
 import ./state { LogPages, State }
 
-// The file holds something else, so nothing has been written to it.
+// The file holds something other than a store in this format.
 pub type NotAStore {}
-
-// Both copies of the state are beyond repair.
-pub type StateLost {}
 
 pub type Store {
   memory: Memory,
@@ -46,7 +43,7 @@ pub fn open(folder: Path, reset_after: Size? = none) -> Store {
   if not has_own_page(opened) { fail NotAStore {} }
 
   var found = journal.recover(edit opened)
-  state = read_state(opened, edit found) else fail StateLost {}
+  state = read_state(opened, edit found) else salvage_state(opened, log_pages)
   if state.log_pages != log_pages { fail memory.WrongSize {} }
 
   var store = Store { memory: opened, state }
@@ -79,20 +76,44 @@ fn read_page(opened: Memory, address: Address) -> Mended? {
   Mended { page: mended, flips: hamming.distance(block, mended.block) }
 }
 
-// The next commit repairs any damage that this finds, since it writes both copies.
+// Returns none if both copies are beyond repair. The next commit rewrites both, whatever is found.
 fn read_state(opened: Memory, edit found: List<Finding>) -> State? {
-  var best: State? = none
+  var best: State? = none, ruined = List<Address>()
   for address in layout.state_copies {
-    if read_page(opened, address) is some(mended)
-        and bytes.try_decode<State>(mended.page.payload()) is some(state) {
-      if mended.flips > 0 { found.push(:corrected(address, mended.flips)) }
-      if best is none { best = state }
-    } else {
-      found.push(:rebuilt(address))
+    mended = read_page(opened, address) else {
+      ruined.push(address)
+      continue
     }
+
+    state = bytes.try_decode<State>(mended.page.payload()) else fail NotAStore {}
+    if mended.flips > 0 { found.push(:corrected(address, mended.flips)) }
+    if best is none { best = state }
+  }
+
+  for address in ruined {
+    found.push(if best is none { :lost(address) } else { :rebuilt(address) })
   }
 
   best
+}
+
+// Finds the log's end from its pages. The totals and the patrol's history start again.
+fn salvage_state(opened: Memory, log_pages: LogPages) -> State {
+  var size = 0, end = Position { samples: 0 }
+  for index in 0..log_pages {
+    start = index * chunk_capacity
+    if read_page(opened, first_log_page + index) is some(mended) {
+      chunk = Chunk.from_payload(mended.page.payload()) else continue
+      (size, end) = (start + chunk.text.size, chunk.end())
+    } else if size == start {
+      // The log may have gone on into this page, so take it to hold part of a sample.
+      (size, end) = (start + chunk_capacity, Position { ..end, offset: 1 })
+    }
+  }
+
+  // A sample with no end keeps its number, and is reported as lost.
+  samples = if end.offset > 0 { end.samples + 1 } else { end.samples }
+  State { log_pages, log_size: size, samples, written_pages: size.ceil_div(chunk_capacity) }
 }
 
 // Reads a page of the log, and queues its repair if it needs one. A page that's beyond repair is

@@ -228,3 +228,28 @@ test "a round that a reset interrupts is run again" {
   expect store.patrol() == [0, 1]
   expect store.state.totals.corrected_bits == 64 * 80
 }
+
+fn destroy_state() {
+  for address in layout.state_copies { faults.destroy(address) }
+}
+
+test "the log outlives both copies of the state" {
+  create("probe", 32)
+  text = each("", "a\nb\n", line_of("a", chunk_capacity), line_of("a", 3000) + "b\n")
+  append(text)
+  destroy_state()
+
+  expect boot() == layout.state_copies.map(address => Finding.lost(address))
+  append("next\n")
+  expect contents() == Contents { text: text + "next\n" }
+}
+
+test "a last page that's lost along with the state is still reported" {
+  create("probe", 32)
+  append("a\n" + line_of("b", 1000))
+  destroy_state()
+  faults.destroy(first_log_page + 1)
+
+  append("c\n")
+  expect contents() == Contents { text: "a\nc\n", gaps: [Gap { first: 2, last: 2 }] }
+}
