@@ -4,6 +4,8 @@ import io
 import ./findings { Finding }
 import ./layout { first_log_page }
 import ./memory
+import ./page { Address }
+import ./radiation
 import ./samples { Gap }
 import ./schedule
 import ./state { LogPages, State }
@@ -16,11 +18,13 @@ data Options {
 }
 
 type Command =
-  | init(store: cli.File, Init)      // make an empty store in this folder
-  | append(store: cli.File)          // store each line of standard input as a sample, all or none
-  | read(store: cli.File, Read)      // print the samples
+  | init(store: cli.File, Init)  // make an empty store in this folder
+  | append(store: cli.File)  // store each line of standard input as a sample, all or none
+  | read(store: cli.File, Read)  // print the samples
   | patrol(store: cli.File, Patrol)  // visit regions of the log, and repair their pages
-  | status(store: cli.File)          // print the totals, and the regions that have had errors
+  | status(store: cli.File)  // print the totals, and the regions that have had errors
+  | flip(store: cli.File, page: Address, bits: Bits)  // flip these bits of a page, from 0 to 8191
+  | irradiate(store: cli.File, Irradiate)  // flip bits at random
 
 data Init {
   pages: LogPages = 1024,  // pages for the log, of 1 KiB each
@@ -34,8 +38,18 @@ data Patrol {
   rounds: Size = schedule.sweep_rounds,  // how many rounds to run. Any 16 in a row visit every page
 }
 
+type Bits = List<radiation.Bit> where it.size > 0
+
+data Irradiate {
+  flips: Size,         // how many bits to flip
+  first: Address = 0,  // the first page that can be hit
+  last: Address?,      // the last page that can be hit, if not the last in the memory
+  seed: Int?,          // hit the same bits each time
+} where (last else first) >= first, "--last is before --first"
+
 Options is cli.Cli { reset_after as "--reset-after BYTES", command as "COMMAND" }
 Init is cli.Cli
+Irradiate is cli.Cli
 Patrol is cli.Cli
 Read is cli.Cli { numbered as "-n --numbered" }
 
@@ -58,6 +72,8 @@ fn main() -> u8 {
       memory.Reset(_) => stop(:reset, "the computer reset")
       memory.WrongSize(_) => stop(:trouble, "the memory file has the wrong size")
       store.NotAStore(_) => stop(:trouble, "the memory file isn't a store")
+      radiation.NoSuchPage(asked) =>
+        stop(:trouble, "there's no page {asked.address} in a memory of {asked.page_count} pages")
       InputTooLarge(_) => stop(:log_full, "the log is full: the input is larger than the memory")
       store.LogFull(full) => stop(
         :log_full,
@@ -85,6 +101,17 @@ fn run(options: Options) -> Exit {
     :read(folder, read) => print_samples(folder.path(), reset_after, read.numbered)
     :patrol(folder, patrol) => run_patrol(folder.path(), reset_after, patrol.rounds)
     :status(folder) => print_status(folder.path(), reset_after)
+    :flip(folder, address, bits) => {
+      var opened = memory.open(folder.path())
+      radiation.flip(edit opened, address, bits)
+      :ok
+    }
+    :irradiate(folder, dose) => {
+      var opened = memory.open(folder.path())
+      seed = dose.seed else Random.below(Int.max_value())
+      radiation.shower(edit opened, dose.first, dose.last, dose.flips, seed)
+      :ok
+    }
   }
 }
 

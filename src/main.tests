@@ -95,10 +95,45 @@ test "the patrol reports its rounds, returns to trouble, and names a lost page o
   })
 }
 
+test "flip changes exactly the bits that it's given" with scenarios {
+  with_probe(() => {
+    before = read_file_bytes("probe/memory")
+    expect run_command("flip probe 95 0 9 8191") == CommandResult {}
+    expect read_file_bytes("probe/memory") != before
+    flip_bits(95, [0, 9, 8191])
+    expect read_file_bytes("probe/memory") == before
+  })
+}
+
+test "irradiate stays in its pages, and a seed repeats it" with scenarios {
+  with_probe(() => {
+    before = read_file_bytes("probe/memory")
+    for _ in 0..2 {
+      expect run_command("irradiate probe --flips 50 --seed 7") == CommandResult {}
+    }
+
+    expect read_file_bytes("probe/memory") == before
+
+    expect run_command("irradiate probe --flips 3 --first 65 --last 65 --seed 1").exit_code == 0
+    expect run_command("patrol probe --rounds 1")
+      == CommandResult { stdout: "round 1: regions 0 1\npage 65: corrected 3 bits\n" }
+  })
+}
+
 test "each refusal has its exit code, and changes nothing" with scenarios {
   with_probe(() => {
     expect run_command("init probe").exit_code == 2
     expect run_command("init other --pages 31").exit_code == 2
+    expect run_command("flip probe 96 0") == CommandResult {
+      exit_code: 2,
+      stderr: "mend: there's no page 96 in a memory of 96 pages\n",
+    }
+
+    expect run_command("flip probe 64 8192").exit_code == 2
+    for range in ["--first 96", "--last 96", "--first 5 --last 4"] {
+      expect run_command("irradiate probe --flips 1 {range}").exit_code == 2
+    }
+
     expect run_command("read other")
       == CommandResult { exit_code: 2, stderr: "mend: other/memory: no such file or folder\n" }
     expect run_command("append probe", input: "x".repeat(30_000)) == CommandResult {
