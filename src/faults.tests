@@ -29,6 +29,16 @@ pub fn flip_every_word(from: Address, to: Address, seed: Int) {
   overwrite(0, bytes)
 }
 
+// Flips one bit of this code word in every page.
+pub fn flip_word_everywhere(word: Int, seed: Int) {
+  var rng = random.new(seed), bytes = image()
+  for start in 0..bytes.size by page.size {
+    bytes[start + rng.below(128) * 8 + word / 8] ^= u8(1) << (word % 8)
+  }
+
+  overwrite(0, bytes)
+}
+
 // Flips two bits of one code word in the payload.
 pub fn destroy(address: Address) {
   flip(address, 2 * 64)

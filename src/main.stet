@@ -143,7 +143,9 @@ fn append(folder: Path, reset_after: Size?) -> Exit {
     before = opened.state.samples
     opened.append(lines)
     added = opened.state.samples - before
-    Console.print("stored {added.with_noun("sample", "samples")}, {opened.state.samples} in all")
+    Console.print(
+      "stored {added.with_noun("sample", "samples")}, {opened.state.samples.with_commas()} in all"
+    )
     :ok
   })
 }

@@ -158,6 +158,16 @@ test "whatever fails, an append is stored whole or not at all" with scenarios {
   })
 }
 
+test "whatever fails during a repair, the page is no worse" with scenarios {
+  set_time_limit(120s)
+  with_probe(() => {
+    flip_bits(64, List.filled_by(64, word => 256 + word))
+    simulate(() => { _ = run_command("patrol probe --rounds 1") })
+    read = run_command("read probe")
+    expect read.exit_code == 0 and read.stdout == "ice\ndust\n"
+  })
+}
+
 test "two commands at once act as if one ran after the other" with scenarios {
   set_time_limit(120s)
   with_probe(

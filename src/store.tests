@@ -1,3 +1,5 @@
+import io
+import random
 import system { FakeDisk }
 import ./faults
 import ./state { Totals }
@@ -252,4 +254,54 @@ test "a last page that's lost along with the state is still reported" {
 
   append("c\n")
   expect contents() == Contents { text: "a\nc\n", gaps: [Gap { first: 2, last: 2 }] }
+}
+
+data Mission { has_radiation: Bool, has_resets: Bool, has_power_cuts: Bool }
+
+// The model is the text of the samples. Each step may flip a different word in every page, so no
+// word ever has two flips, and then runs a command that a reset or a power cut may interrupt.
+test "a mission loses nothing, and blames only what happened" (mission: Mission, seed: Int) {
+  set_time_limit(120s)
+  create("probe", 32)
+  Disk.garbles_torn_writes = true
+  var rng = random.new(seed), possible: List<Text> = [""]
+  for step in 0..10 {
+    if mission.has_radiation { faults.flip_word_everywhere(step, seed +% step) }
+    if mission.has_power_cuts { Disk.power_loss_after = rng.below(40) }
+    cut = rng.below(24) * page.size + faults.cuts[rng.below(faults.cuts.size)]
+    reset_after: Size? = if mission.has_resets { cut } else { none }
+
+    if rng.chance(0.6) {
+      line = line_of("{step}", 2 + rng.below(2000))
+      longer = possible.map(text => text + line)
+      possible = if finishes(() => append(line, reset_after)) { longer } else { possible + longer }
+    } else {
+      _ = finishes(() => { _ = patrol(1, reset_after) })
+    }
+
+    if mission.has_power_cuts { Disk.restart(rng.below(1000)) }
+  }
+
+  found = contents()
+  expect found.gaps == [] and possible.has(found.text)
+
+  totals = saved_state().totals
+  expect totals.rebuilt_pages == 0
+  expect (totals.corrected_bits > 0) == mission.has_radiation
+  if not mission.has_resets and not mission.has_power_cuts {
+    expect totals.recovered_writes == 0 and totals.abandoned_writes == 0
+  }
+}
+
+fn finishes(
+  command: fn() fails memory.Reset | io.Error | memory.WrongSize | NotAStore | LogFull,
+) -> Bool {
+  command() catch e {
+    match e {
+      memory.Reset(_) | io.Error(_) => return false
+      else => panic("only a reset or a power cut can stop a command")
+    }
+  }
+
+  true
 }
