@@ -14,3 +14,26 @@
 5. A write that a reset interrupted isn't blamed on radiation, nor radiation on a reset.
 6. Regions with more recent errors are patrolled sooner.
 7. Every page is visited within a fixed number of rounds, however bad the other regions are.
+
+## Other rules
+- A reset is taken to damage only the pages that were being written, in any way at all.
+- Flips in a page that a reset may have torn aren't counted, since the page is rewritten anyway.
+- In the journal's flags alone, the two causes can be confused. More than 128 flips count as a reset,
+  and a write torn within a few bytes of its end counts as flips if radiation then hits it too.
+- A reset during a boot's recovery can leave what that boot had found out of the totals.
+- `read` and `append` repair the log pages that they read, and those errors heat the region too.
+- Every boot and every round checks the state and the journal, which belong to no region.
+- A page that's too damaged to correct is "rebuilt" if nothing is lost by that: a free page, an idle
+  scratch page, or one copy of the state. Any other is "beyond repair".
+- A log page beyond repair is never overwritten. Appends go on in the next page, and the lost samples
+  keep their numbers. It heats its region once, as much as 64 flips.
+- `status` counts the log pages that were beyond repair at each region's last visit.
+- If a scratch page is destroyed while a recovery needs it, that's reported, and the rest of the write
+  is finished. The interrupted append may then be partly lost.
+- If both copies of the state are destroyed, the log's end is found from its pages, and the totals
+  start again from zero.
+- A long append that's undone at the next boot counts as an abandoned write.
+- A last line with no newline is a sample, and so is an empty line. `append` holds its input in memory.
+- `patrol` prints its findings on standard output, and the other commands on standard error.
+- Commands on one store take turns, so each waits for the one before.
+- `--reset-after` has no effect on `init`, `flip` or `irradiate`.
