@@ -64,10 +64,6 @@ fn syndrome_of(block: Block) -> Syndrome {
 
   var syndrome = [u64(0); check_count]
   for check in 0..check_count {
-    invariant every done in 0..check_count {
-      if done < check { syndrome[done] == parity(block, done, row_count) }
-    }
-
     var sum = u64(0)
     for row in 0..row_count {
       invariant sum == parity(block, check, row)
@@ -86,11 +82,7 @@ fn words_matching(syndrome: Syndrome, signature: u8) -> u64 {
   claim result == agreement(syndrome, signature, check_count)
 
   var words = u64.max_value()
-  for check in 0..check_count {
-    invariant words == agreement(syndrome, signature, check)
-
-    words &= ~(syndrome[check] ^ coverage(signature, check))
-  }
+  for check in 0..check_count { words &= ~(syndrome[check] ^ coverage(signature, check)) }
 
   words
 }

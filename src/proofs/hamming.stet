@@ -197,7 +197,6 @@ proof fn row_is_corrected(sent: Block, received: Block, syndrome: Syndrome, row:
   }
 
   words_match_only_their_signature(syndrome, blamed, 0, signatures[row])
-  signatures_differ(row, row)
 }
 
 proof fn syndrome_locates_flips(sent: Block, received: Block, syndrome: Syndrome) {
@@ -207,6 +206,7 @@ proof fn syndrome_locates_flips(sent: Block, received: Block, syndrome: Syndrome
   claim every row in 0..row_count {
     received[row] ^ words_matching(syndrome, signatures[row]) == sent[row]
   } by {
+    // Each row is corrected on its own, whatever has happened to the others.
     row_is_corrected(sent, received, syndrome, row)
   }
 
