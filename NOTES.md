@@ -29,7 +29,7 @@
   keep their numbers. It heats its region once, as much as 64 flips.
 - `status` counts the log pages that were beyond repair at each region's last visit.
 - If a scratch page is destroyed while a recovery needs it, that's reported, and the rest of the write
-  is finished. The interrupted append may then be partly lost.
+  is finished. The page that it was meant for stays as the reset left it, so its samples may be lost.
 - If both copies of the state are destroyed, the log's end is found from its pages, and the totals
   start again from zero.
 - A long append that's undone at the next boot counts as an abandoned write.

@@ -55,6 +55,8 @@ pub fn Page.blank(address: Address) -> Page { Page.new(address, []) }
 
 // Returns the page that this was before its bits flipped, or none if it's beyond repair.
 pub fn mend(received: Block) -> Page? {
+  claim never panics
+
   // One flipped bit per code word is always corrected.
   claim every sent: Page {
     if hamming.has_one_flip_per_word_at_most(sent.block, received) { result == sent }

@@ -43,6 +43,7 @@ fn Schedule.urgency(self, region: Region) -> Int { @heat[region] * (@missed[regi
 
 // Returns the regions that the next round has to visit.
 pub fn Schedule.plan(self) -> Visits {
+  claim never panics
   claim every region in 0..region_count {
     if rounds_until_swept(@turn, region) == 0 { result[region] }
   }
@@ -108,6 +109,7 @@ pub fn Schedule.finish_round(edit self, visits: Visits) {
     if rounds_until_swept(@turn, region) == 0 { visits[region] }
   }
 
+  claim never panics
   claim every region in 0..region_count {
     @missed[region] == if visits[region] { 0 } else { old @missed[region] + 1 }
   }
@@ -145,6 +147,8 @@ pub fn first_page(region: Int, page_count: u32) -> Int {
 
 pub fn region_of(index: Int, page_count: u32) -> Region {
   require 0 <= index < page_count
+
+  claim never panics
 
   // Every page is in a region, and its errors heat that one.
   claim first_page(result, page_count) <= index < first_page(result + 1, page_count)
