@@ -18,8 +18,10 @@
 ## Other rules
 - A reset is taken to damage only the pages that were being written, in any way at all.
 - Flips in a page that a reset may have torn aren't counted, since the page is rewritten anyway.
-- In the journal's flags alone, the two causes can be confused. More than 128 flips count as a reset,
-  and a write torn within a few bytes of its end counts as flips if radiation then hits it too.
+- In the journal's flags alone, the two causes can leave the same bits. More than 128 flips count as a
+  reset, and so do flips that turn whole bytes into the other image's, if they're at an end of the
+  flag or a reset has happened too. A write torn within about 30 bytes of either end counts as flips
+  if radiation then hits it too.
 - A reset during a boot's recovery can leave what that boot had found out of the totals.
 - `read` and `append` repair the log pages that they read, and those errors heat the region too.
 - Every boot and every round checks the state and the journal, which belong to no region.

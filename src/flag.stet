@@ -18,9 +18,10 @@ pub fn lowered(address: Address) -> Block { Page.new(address, [u8(0x55); page.ca
 
 pub fn raised(address: Address) -> Block { Page.new(address, [u8(0xaa); page.capacity]).block }
 
-pub fn read(address: Address, found: Block) -> Reading {
+// Set `is_after_reset` if the other flag has already shown that there was a reset.
+pub fn read(address: Address, found: Block, is_after_reset: Bool = false) -> Reading {
   (down, up) = (lowered(address), raised(address))
-  is_cut_short = is_spliced(found, down, up) or is_spliced(found, up, down)
+  is_cut_short = looks_cut_short(found, down, up, is_after_reset)
 
   from_lowered = hamming.distance(found, down)
   if from_lowered <= max_flips {
@@ -42,13 +43,17 @@ pub fn Reading.flips(self) -> Size {
   }
 }
 
-// Is this the first bytes of one image and the rest of the other? A write that stopped within a few
-// bytes of either end is as near to an image as a burst of flips is, and only this shape tells.
-fn is_spliced(found: Block, head: Block, tail: Block) -> Bool {
-  if found == head or found == tail { return false }
+// Writes that were cut short can leave a flag as near to an image as a burst of flips does, so only
+// the shape tells: each byte is from one image or the other. A burst can turn whole bytes too, but
+// seldom at an end of the page, where a torn raising or lowering leaves the raised image's.
+fn looks_cut_short(found: Block, down: Block, up: Block, is_after_reset: Bool) -> Bool {
+  if found == down or found == up { return false }
 
-  (bytes, head_bytes) = (page.to_bytes(found), page.to_bytes(head))
-  var cut = 0
-  while bytes[cut] == head_bytes[cut] { cut += 1 }
-  bytes[cut..] == page.to_bytes(tail)[cut..]
+  (bytes, down_bytes, up_bytes) = (page.to_bytes(found), page.to_bytes(down), page.to_bytes(up))
+  for at in 0..page.size {
+    if bytes[at] != down_bytes[at] and bytes[at] != up_bytes[at] { return false }
+  }
+
+  last = page.size - 1
+  is_after_reset or bytes[0] == up_bytes[0] or bytes[last] == up_bytes[last]
 }

@@ -22,15 +22,24 @@ test "one flip in every word changes no reading, and is counted" (seed: Int) {
   expect read(address, down) == :lowered(64) and read(address, up) == :raised(64)
 }
 
-// A write that was cut short changes the first or the last row, so only those could be mistaken.
 test "no single flip looks like a write that was cut short" {
   address = each(flags)
-  row = each(0, hamming.row_count - 1)
-  for word in 0..64 {
+  is_after_reset = each(false, true)
+  for bit in 0..8 * page.size {
     var down = lowered(address), up = raised(address)
-    down[row] ^= u64(1) << word
-    up[row] ^= u64(1) << word
-    expect read(address, down) == :lowered(1) and read(address, up) == :raised(1)
+    down[bit / 64] ^= u64(1) << (bit % 64)
+    up[bit / 64] ^= u64(1) << (bit % 64)
+    expect read(address, down, is_after_reset) == :lowered(1)
+    expect read(address, up, is_after_reset) == :raised(1)
+  }
+}
+
+test "a burst of 64 flips in a lowered flag is radiation, even if it turns whole bytes" {
+  address = each(flags)
+  for first in 0..page.size - 8 {
+    var bytes = page.to_bytes(lowered(address))
+    for at in first..first + 8 { bytes[at] ^= 0xff }
+    expect read(address, page.from_bytes(bytes)) == :lowered(64)
   }
 }
 

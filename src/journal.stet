@@ -44,7 +44,7 @@ pub fn commit(edit memory: Memory, pages: [Page]) {
 // it before reading anything else. It writes nothing unless it finds something.
 pub fn recover(edit memory: Memory) -> List<Finding> {
   staging = flag.read(staging_flag, memory.read(staging_flag))
-  applying = flag.read(applying_flag, memory.read(applying_flag))
+  applying = flag.read(applying_flag, memory.read(applying_flag), staging is not :lowered(_))
 
   var found = List<Finding>()
   if staging.flips() > 0 { found.push(:corrected(staging_flag, staging.flips())) }

@@ -169,3 +169,68 @@ test "resets in a commit and in its recoveries, with flips between, leave the ol
   expect holds(2) or (holds(1) and written < 6 * page.size)
   expect boot(reset_after: 0) == []
 }
+
+fn are_all_resets(found: [Finding]) -> Bool {
+  found.all(finding => finding is :recovered | :abandoned)
+}
+
+// Bytes from the start of a flag at which the readings change, and their neighbors.
+const flag_cuts = [1, 2, 8, 17, 18, 28, 29, 512, 513, 1007, 1008, 1016, 1022, 1023]
+
+// The commit's writes 1, 5, 8 and 9 change a flag.
+test "two resets that tear the same flag are never blamed on radiation" {
+  set_time_limit(120s)
+  set_up()
+  written = each(1, 5, 8, 9) * page.size + each(flag_cuts)
+  expect commit_version(2, reset_after: written) fails memory.Reset {}
+  after_first = faults.image()
+
+  for write in flag_writes_of_recovery() {
+    for cut in flag_cuts {
+      faults.overwrite(0, after_first)
+      expect boot(reset_after: write * page.size + cut) fails memory.Reset {}
+      expect are_all_resets(boot())
+      expect holds(1) or holds(2)
+    }
+  }
+}
+
+test "many resets in a row, each at any byte of a flag, are never blamed on radiation" (seed: Int) {
+  set_time_limit(120s)
+  set_up()
+  var rng = random.new(seed)
+  written = [1, 5, 8, 9][rng.below(4)] * page.size + draw_cut(edit rng)
+  expect commit_version(2, reset_after: written) fails memory.Reset {}
+
+  for _ in 0..6 {
+    before = faults.image()
+    writes = flag_writes_of_recovery()
+    write = rng.choice(writes) else break
+    faults.overwrite(0, before)
+    budget = write * page.size + draw_cut(edit rng)
+    expect boot(reset_after: budget) fails memory.Reset {}
+
+    after = faults.image()
+    expect are_all_resets(boot()) and (holds(1) or holds(2))
+    faults.overwrite(0, after)
+  }
+}
+
+// Favors the ends of the page, where a torn write is hardest to tell from a whole one.
+fn draw_cut(edit rng: random.Rng) -> Size {
+  match rng.below(3) {
+    0 => rng.below(32)
+    1 => page.size - 1 - rng.below(32)
+    else => rng.below(page.size)
+  }
+}
+
+// Runs a recovery, and returns the positions among its writes of those that went to a flag.
+fn flag_writes_of_recovery() -> List<Int> {
+  earlier = Disk.write_at.calls.size
+  _ = boot()
+  addresses = Disk.write_at.calls[earlier..].map(call => call.args.at / page.size)
+  List
+    .filled_by(addresses.size, at => at)
+    .filter(at => addresses[at] == staging_flag or addresses[at] == applying_flag)
+}
