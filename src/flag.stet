@@ -5,8 +5,11 @@
 import ./hamming { Block }
 import ./page { Address, Page }
 
-// Two for each code word. A page that's further than this from both images was being written.
-const max_flips = 128
+// One for each code word, which is the most that radiation is expected to flip.
+const expected_flips = 64
+
+// A page that's further than this from both images was being written.
+const max_flips = 2 * expected_flips
 
 pub type Reading =
   | lowered(flips: Size)
@@ -30,6 +33,11 @@ pub fn read(address: Address, found: Block, is_after_reset: Bool = false) -> Rea
 
   from_raised = hamming.distance(found, up)
   if from_raised <= max_flips and not is_cut_short { :raised(from_raised) } else { :torn }
+}
+
+// Would this still read as lowered after a flip in every word? A flag that was lowered whole would.
+pub fn is_safely_lowered(address: Address, found: Block) -> Bool {
+  hamming.distance(found, lowered(address)) <= max_flips - expected_flips
 }
 
 // A flag is only written while either reading is safe. Its repair may be torn too, though, and a

@@ -10,8 +10,8 @@
 // So a reset can only tear the scratch area while the first flag is up, and other pages while the
 // second is. Damage that no flag accounts for is radiation.
 //
-// A torn page may still be readable, with no margin left for a flip. So recovery never relies on a
-// flag as it finds it, but writes it again before it touches what that flag guards.
+// A torn page may still be readable, with no margin left for a flip. So before recovery touches
+// what a flag guards, it writes that flag again, or checks that it has its margin.
 import ./findings { Finding }
 import ./flag
 import ./hamming { Block }
@@ -44,20 +44,17 @@ pub fn commit(edit memory: Memory, pages: [Page]) {
 // it before reading anything else. It writes nothing unless it finds something.
 pub fn recover(edit memory: Memory) -> List<Finding> {
   staging = flag.read(staging_flag, memory.read(staging_flag))
-  applying = flag.read(applying_flag, memory.read(applying_flag), staging is not :lowered(_))
+  applying_block = memory.read(applying_flag)
+  applying = flag.read(applying_flag, applying_block, staging is not :lowered(_))
 
   var found = List<Finding>()
   if staging.flips() > 0 { found.push(:corrected(staging_flag, staging.flips())) }
   if applying.flips() > 0 { found.push(:corrected(applying_flag, applying.flips())) }
 
-  // This was torn while the scratch area was whole, so it's settled before that's touched.
-  if applying is :barely_lowered { lower(edit memory, applying_flag) }
-
   if not applying.is_raised() and staging is not :lowered(_) {
     // The scratch area may be torn, so its damage says nothing about radiation.
     found.push(:abandoned)
-    wipe_scratch(edit memory)
-    if applying.flips() > 0 { lower(edit memory, applying_flag) }
+    abandon(edit memory, applying_block)
     return found
   }
 
@@ -93,6 +90,19 @@ fn apply(edit memory: Memory, pages: [Page]) {
   for each in pages { memory.write(each.address(), each.block) }
   lower(edit memory, staging_flag)
   lower(edit memory, applying_flag)
+}
+
+// Drops the staged commit. The applying flag reads as lowered, and was found as `applying`.
+//
+// That flag is only written while the scratch area is whole, since a torn write could raise it. The
+// scratch area is only written while that flag has a margin, since flips could raise it too.
+fn abandon(edit memory: Memory, applying: Block) {
+  // Only a reset takes the margin away, so the scratch area is whole.
+  if not flag.is_safely_lowered(applying_flag, applying) { lower(edit memory, applying_flag) }
+
+  wipe_scratch(edit memory)
+  if applying != flag.lowered(applying_flag) { lower(edit memory, applying_flag) }
+  lower(edit memory, staging_flag)
 }
 
 // Returns the pages of the staged commit, apart from any that radiation has destroyed.
@@ -143,11 +153,13 @@ fn mend_scratch(edit memory: Memory, destroyed: [Address]) -> List<Finding> {
   if not found.is_empty() {
     lower(edit memory, applying_flag)  // For the same reason as in `commit`.
     wipe_scratch(edit memory)
+    lower(edit memory, staging_flag)
   }
 
   found
 }
 
+// Leaves the staging flag raised.
 fn wipe_scratch(edit memory: Memory) {
   raise(edit memory, staging_flag)
 
@@ -159,7 +171,6 @@ fn wipe_scratch(edit memory: Memory) {
   }
 
   memory.sync()
-  lower(edit memory, staging_flag)
 }
 
 fn raise(edit memory: Memory, address: Address) {

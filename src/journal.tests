@@ -225,12 +225,61 @@ fn draw_cut(edit rng: random.Rng) -> Size {
   }
 }
 
-// Runs a recovery, and returns the positions among its writes of those that went to a flag.
-fn flag_writes_of_recovery() -> List<Int> {
+// Runs a recovery, and returns the address of each of its writes.
+fn writes_of_recovery() -> List<Address> {
   earlier = Disk.write_at.calls.size
   _ = boot()
-  addresses = Disk.write_at.calls[earlier..].map(call => call.args.at / page.size)
-  List
-    .filled_by(addresses.size, at => at)
-    .filter(at => addresses[at] == staging_flag or addresses[at] == applying_flag)
+  Disk.write_at.calls[earlier..].map(call => call.args.at / page.size)
+}
+
+// The same, but returns the positions of those that went to a flag.
+fn flag_writes_of_recovery() -> List<Int> {
+  addresses = writes_of_recovery()
+  positions = List.filled_by(addresses.size, at => at)
+  positions.filter(at => addresses[at] == staging_flag or addresses[at] == applying_flag)
+}
+
+// The first reset leaves the applying flag a few flips short of reading as raised. If a recovery
+// then starts on the scratch area, the next can find that flag raised over a manifest with no
+// margin.
+test "three resets, with flips that tip a torn flag over between them, lose nothing" {
+  set_time_limit(120s)
+  set_up()
+  expect commit_version(2, reset_after: 5 * page.size + each(16, 20, 28)) fails memory.Reset {}
+  faults.flip(applying_flag, 64 * 50)
+
+  _ = boot(reset_after: each(0..3) * page.size + each(8, 1016)) catch memory.Reset(_) { [] }
+  for word in 1..64 { faults.flip(applying_flag, 64 * 50 + word) }
+
+  _ = boot(reset_after: each(0..3) * page.size + 512) catch memory.Reset(_) { [] }
+  faults.flip_every_word(layout.manifest, journal_end, 1)
+
+  found = boot()
+  expect holds(1) or holds(2)
+  expect not found.any(finding => finding is :lost(_))
+  expect boot(reset_after: 0) == []
+}
+
+// The opposite danger: here the applying flag mustn't be touched until the scratch area is whole.
+test "a power cut in the repair of a lowered flag never applies a torn scratch area" {
+  set_time_limit(120s)
+  set_up()
+  expect commit_version(2, reset_after: 5 * page.size) fails memory.Reset {}
+  faults.destroy(layout.first_slot)  // The power failed before the sync, and this write was lost.
+
+  // Either way it's one flip to a word, though the second looks just like a torn write.
+  if each(false, true) {
+    faults.flip_every_word(applying_flag, applying_flag + 1, 1)
+  } else {
+    faults.overwrite(applying_flag, page.to_bytes(flag.raised(applying_flag))[..8])
+  }
+
+  before = faults.image()
+  for write, address in writes_of_recovery() {
+    if address != applying_flag { continue }
+    faults.overwrite(0, before)
+    expect boot(reset_after: write * page.size) fails memory.Reset {}
+    faults.overwrite(applying_flag, random.new(write).bytes(page.size))
+    expect are_all_resets(boot()) and holds(1)
+  }
 }
