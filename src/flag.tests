@@ -1,7 +1,6 @@
 import random
-import ./layout
 
-const flags: [Address; 2] = [layout.staging_flag, layout.applying_flag]
+const flags: [Flag; 2] = [staging_flag, applying_flag]
 
 test "a whole flag reads as it was written" {
   address = each(flags)
@@ -55,6 +54,6 @@ test "a write that was cut short at any byte isn't blamed on radiation" {
 
 test "garbage and erased memory count as raised" (seed: Int) {
   for bytes in [random.new(seed).bytes(page.size), List.filled(page.size, u8(0))] {
-    expect read(layout.applying_flag, page.from_bytes(bytes)).is_raised()
+    expect read(applying_flag, page.from_bytes(bytes)).is_raised()
   }
 }

@@ -137,9 +137,43 @@ pub fn correct(received: Block) -> Block {
   encode(corrected)
 }
 
+// The number of bits in which the rows before `end` differ.
+spec fn bits_apart(a: Block, b: Block, end: Int) -> Int {
+  claim 0 <= result <= 64 * max(end, 0)
+
+  if not 0 < end <= row_count { return 0 }
+  bits_apart(a, b, end - 1) + (a[end - 1] ^ b[end - 1]).count_ones()
+}
+
 // Returns the number of bits in which two blocks differ.
 pub fn distance(a: Block, b: Block) -> Size {
+  claim never panics
+  claim result == bits_apart(a, b, row_count)
+  claim (result == 0) == (a == b) by { only_equal_rows_are_no_bits_apart(a, b, row_count) }
+  claim if has_one_flip_per_word_at_most(b, a) { result <= 64 } by {
+    if has_one_flip_per_word_at_most(b, a) { lone_flips_each_strike_a_word(b, a, row_count) }
+  }
+
   var bits = 0
-  for row in 0..row_count { bits += (a[row] ^ b[row]).count_ones() }
+  for row in 0..row_count {
+    invariant bits == bits_apart(a, b, row)
+
+    bits += (a[row] ^ b[row]).count_ones()
+  }
+
   bits
+}
+
+// No block is near to both of two blocks that are far apart.
+pub proof fn triangle_inequality(found: Block, a: Block, b: Block) {
+  claim distance(a, b) <= distance(found, a) + distance(found, b)
+
+  rows_obey_triangle_inequality(found, a, b, row_count)
+}
+
+pub proof fn opposite_rows_are_far_apart(a: Block, b: Block, from: Row, to: Row) {
+  require every row in from..to { a[row] == ~b[row] }
+  claim distance(a, b) >= 64 * (to - from)
+
+  opposite_rows_add_up(a, b, from, to, row_count)
 }

@@ -15,7 +15,7 @@
 import ./findings { Finding }
 import ./flag
 import ./hamming { Block }
-import ./layout { applying_flag, staging_flag }
+import ./layout { Flag, applying_flag, staging_flag }
 import ./memory { Memory }
 import ./page { Address, Page }
 
@@ -173,12 +173,12 @@ fn wipe_scratch(edit memory: Memory) {
   memory.sync()
 }
 
-fn raise(edit memory: Memory, address: Address) {
+fn raise(edit memory: Memory, address: Flag) {
   memory.write(address, flag.raised(address))
   memory.sync()
 }
 
-fn lower(edit memory: Memory, address: Address) {
+fn lower(edit memory: Memory, address: Flag) {
   memory.write(address, flag.lowered(address))
   memory.sync()
 }

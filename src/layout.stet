@@ -3,6 +3,8 @@ import ./page { Address }
 
 pub const staging_flag = 1
 pub const applying_flag = 2
+pub type Flag = Address where staging_flag <= it <= applying_flag
+
 pub const manifest = 3
 pub const first_slot = 4
 pub const slot_count = 59

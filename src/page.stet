@@ -76,9 +76,15 @@ pub fn Page.payload(self) -> List<u8> {
 }
 
 pub fn to_bytes(block: Block) -> [u8; size] {
+  claim every row in 0..row_count { result.load_le64(row * row_size) == block[row] }
+
   var bytes = [u8(0); size]
   for row in 0..row_count { bytes.store_le64(row * row_size, block[row]) }
   bytes
+}
+
+pub proof fn bytes_tell_blocks_apart(a: Block, b: Block) {
+  claim if to_bytes(a) == to_bytes(b) { a == b }
 }
 
 pub fn from_bytes(bytes: [u8]) -> Block {

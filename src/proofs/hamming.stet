@@ -218,3 +218,77 @@ proof fn syndrome_locates_flips(sent: Block, received: Block, syndrome: Syndrome
     }
   }
 }
+
+proof fn only_equal_rows_are_no_bits_apart(a: Block, b: Block, end: Int) {
+  require 0 <= end <= row_count
+  claim (bits_apart(a, b, end) == 0) == every row in 0..end { a[row] == b[row] }
+
+  if end == 0 { return }
+  only_equal_rows_are_no_bits_apart(a, b, end - 1)
+  prove ((a[end - 1] ^ b[end - 1]).count_ones() == 0) == (a[end - 1] == b[end - 1]) by bits
+}
+
+proof fn row_obeys_triangle_inequality(found: u64, a: u64, b: u64) {
+  claim (a ^ b).count_ones() <= (found ^ a).count_ones() + (found ^ b).count_ones()
+}
+
+proof fn rows_obey_triangle_inequality(found: Block, a: Block, b: Block, end: Int) {
+  require 0 <= end <= row_count
+  claim bits_apart(a, b, end) <= bits_apart(found, a, end) + bits_apart(found, b, end)
+
+  if end == 0 { return }
+  rows_obey_triangle_inequality(found, a, b, end - 1)
+  row_obeys_triangle_inequality(found[end - 1], a[end - 1], b[end - 1])
+}
+
+proof fn opposite_rows_add_up(a: Block, b: Block, from: Row, to: Row, end: Int) {
+  require 0 <= end <= row_count, every row in from..to { a[row] == ~b[row] }
+  claim bits_apart(a, b, end) >= 64 * (min(to, end) - from)
+
+  if end == 0 { return }
+  opposite_rows_add_up(a, b, from, to, end - 1)
+  prove if a[end - 1] == ~b[end - 1] { (a[end - 1] ^ b[end - 1]).count_ones() == 64 } by bits
+}
+
+// A mask of the words that have a flip in a row before `end`.
+spec fn struck_words(sent: Block, received: Block, end: Int) -> u64 {
+  if not 0 < end <= row_count { return 0 }
+  struck_words(sent, received, end - 1) | (sent[end - 1] ^ received[end - 1])
+}
+
+proof fn add_struck_words(struck: u64, sent: u64, received: u64, other: u64) {
+  claim if (struck & other) == 0 and ((sent ^ received) & other) == 0 {
+    ((struck | (sent ^ received)) & other) == 0
+  }
+
+  claim if (struck & (sent ^ received)) == 0 {
+    (struck | (sent ^ received)).count_ones()
+      == struck.count_ones() + (received ^ sent).count_ones()
+  }
+}
+
+proof fn later_rows_strike_other_words(sent: Block, received: Block, end: Int, later: Row) {
+  require 0 <= end <= later, has_one_flip_per_word_at_most(sent, received)
+  claim (struck_words(sent, received, end) & (sent[later] ^ received[later])) == 0
+
+  if end == 0 { return }
+  spec last = end - 1
+  later_rows_strike_other_words(sent, received, last, later)
+  add_struck_words(
+    struck_words(sent, received, last),
+    sent[last],
+    received[last],
+    sent[later] ^ received[later],
+  )
+}
+
+proof fn lone_flips_each_strike_a_word(sent: Block, received: Block, end: Int) {
+  require 0 <= end <= row_count, has_one_flip_per_word_at_most(sent, received)
+  claim bits_apart(received, sent, end) == struck_words(sent, received, end).count_ones()
+
+  if end == 0 { return }
+  spec last = end - 1
+  lone_flips_each_strike_a_word(sent, received, last)
+  later_rows_strike_other_words(sent, received, last, last)
+  add_struck_words(struck_words(sent, received, last), sent[last], received[last], 0)
+}
