@@ -41,6 +41,9 @@ fn passes_checks(block: Block) -> Bool {
 pub fn Page.new(address: Address, payload: [u8]) -> Page {
   require payload.size <= capacity
 
+  claim result.address() == address
+  claim result.payload() == payload
+
   var bytes = [u8(0); size]
   bytes[header_rows * row_size..][..payload.size].copy_from(payload)
   var block = from_bytes(bytes)
@@ -48,6 +51,7 @@ pub fn Page.new(address: Address, payload: [u8]) -> Page {
   block[0] = checksum(block[1..data_rows])
   encoded = hamming.encode(block)
   prove encoded[1..data_rows] == block[1..data_rows]
+  proof same_rows_have_same_bytes(from_bytes(bytes), encoded, header_rows, data_rows)
   Page { block: encoded }
 }
 
@@ -83,12 +87,24 @@ pub fn to_bytes(block: Block) -> [u8; size] {
   bytes
 }
 
+// What's written to the file is what's read from it.
+pub proof fn block_reads_back(block: Block) { claim from_bytes(to_bytes(block)) == block }
+
+proof fn same_rows_have_same_bytes(a: Block, b: Block, from: Size, to: Size) {
+  require to <= row_count, every row in from..to { a[row] == b[row] }
+  claim every at in from * row_size..to * row_size { to_bytes(a)[at] == to_bytes(b)[at] } by {
+    loads_same(to_bytes(a), at / row_size * row_size, to_bytes(b), at / row_size * row_size)
+  }
+}
+
 pub proof fn bytes_tell_blocks_apart(a: Block, b: Block) {
   claim if to_bytes(a) == to_bytes(b) { a == b }
 }
 
 pub fn from_bytes(bytes: [u8]) -> Block {
   require bytes.size == size
+
+  claim to_bytes(result) == bytes
 
   var block = [u64(0); row_count]
   for row in 0..row_count { block[row] = bytes.load_le64(row * row_size) }

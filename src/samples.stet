@@ -40,6 +40,11 @@ pub fn Chunk.from_payload(payload: [u8]) -> Chunk? {
   Chunk { start: Position { samples, offset }, text: copy payload[header_size..] }
 }
 
+pub proof fn chunk_reads_back(chunk: Chunk) {
+  require 0 <= chunk.start.samples <= 1 << 56, 0 <= chunk.start.offset <= 1 << 56
+  claim if chunk.to_payload() returns payload { Chunk.from_payload(payload) == chunk }
+}
+
 // Samples that are gone, numbered from 1, with both ends included.
 pub data Gap { first: Int, last: Int }
 
