@@ -15,7 +15,7 @@
 import ./findings { Finding }
 import ./flag
 import ./hamming { Block }
-import ./layout { Flag, applying_flag, staging_flag }
+import ./layout { Flag, applying_flag, journal_end, staging_flag }
 import ./memory { Memory }
 import ./page { Address, Page }
 
@@ -28,24 +28,27 @@ pub fn commit(edit memory: Memory, pages: [Page]) {
   // If the last commit's final sync failed, this flag may only seem to be lowered.
   memory.write(applying_flag, flag.lowered(applying_flag))
   raise(edit memory, staging_flag)
-
-  var checksums = List<u8>()
-  for slot, each in pages {
-    memory.write(layout.first_slot + slot, each.block)
-    checksums.put_le64(each.checksum())
-  }
-
-  memory.write(layout.manifest, Page.new(layout.manifest, checksums).block)
-  memory.sync()
+  stage(edit memory, pages)
   apply(edit memory, pages)
 }
+
+// The journal's pages as a recovery found them.
+type Snapshot { blocks: List<Block> } where blocks.size == journal_end - staging_flag
+
+fn Snapshot.read(memory: Memory) -> Snapshot {
+  var blocks = List<Block>()
+  for address in staging_flag..journal_end { blocks.push(memory.read(address)) }
+  Snapshot { blocks }
+}
+
+fn Snapshot.at(self, address: Address) -> Block { @blocks[address - staging_flag] }
 
 // Finishes or abandons a commit that a reset interrupted, and repairs the journal's own pages. Call
 // it before reading anything else. It writes nothing unless it finds something.
 pub fn recover(edit memory: Memory) -> List<Finding> {
-  staging = flag.read(staging_flag, memory.read(staging_flag))
-  applying_block = memory.read(applying_flag)
-  applying = flag.read(applying_flag, applying_block, staging is not :lowered(_))
+  seen = Snapshot.read(memory)
+  staging = flag.read(staging_flag, seen.at(staging_flag))
+  applying = flag.read(applying_flag, seen.at(applying_flag), staging is not :lowered(_))
 
   var found = List<Finding>()
   if staging.flips() > 0 { found.push(:corrected(staging_flag, staging.flips())) }
@@ -54,21 +57,23 @@ pub fn recover(edit memory: Memory) -> List<Finding> {
   if not applying.is_raised() and staging is not :lowered(_) {
     // The scratch area may be torn, so its damage says nothing about radiation.
     found.push(:abandoned)
-    abandon(edit memory, applying_block)
+    abandon(edit memory, seen.at(applying_flag))
     return found
   }
 
   var destroyed = List<Address>()
   if applying is not :lowered(_) { found.push(:recovered) }
   if applying.is_raised() {
-    staged = read_staged(memory, edit destroyed)
+    staged = read_staged(memory, seen, edit destroyed)
     apply(edit memory, staged)
   } else if not found.is_empty() {
     lower(edit memory, applying_flag)
     lower(edit memory, staging_flag)
   }
 
-  found + mend_scratch(edit memory, destroyed)
+  damage = scratch_damage(seen, destroyed)
+  if not damage.is_empty() { mend_scratch(edit memory) }
+  found + damage
 }
 
 // What a new memory has at an address in the journal.
@@ -82,6 +87,19 @@ pub fn initial_block(address: Address) -> Block {
 
 fn is_writable(memory: Memory, address: Address) -> Bool {
   address < memory.page_count and not layout.is_in_journal(address)
+}
+
+// Step 2.
+fn stage(edit memory: Memory, pages: [Page]) {
+  for slot, each in pages { memory.write(layout.first_slot + slot, each.block) }
+  memory.write(layout.manifest, manifest_of(pages).block)
+  memory.sync()
+}
+
+fn manifest_of(pages: [Page]) -> Page {
+  var checksums = List<u8>()
+  for each in pages { checksums.put_le64(each.checksum()) }
+  Page.new(layout.manifest, checksums)
 }
 
 // Steps 3 to 5. It writes even a page that looks right, since that may never have been synced.
@@ -106,8 +124,8 @@ fn abandon(edit memory: Memory, applying: Block) {
 }
 
 // Returns the pages of the staged commit, apart from any that radiation has destroyed.
-fn read_staged(memory: Memory, edit destroyed: List<Address>) -> List<Page> {
-  checksums = read_manifest(memory) else {
+fn read_staged(memory: Memory, seen: Snapshot, edit destroyed: List<Address>) -> List<Page> {
+  checksums = read_manifest(seen.at(layout.manifest)) else {
     destroyed.push(layout.manifest)
     return []
   }
@@ -115,7 +133,7 @@ fn read_staged(memory: Memory, edit destroyed: List<Address>) -> List<Page> {
   var pages = List<Page>()
   for slot, checksum in checksums {
     address = layout.first_slot + slot
-    if page.mend(memory.read(address)) is some(staged)
+    if page.mend(seen.at(address)) is some(staged)
         and staged.checksum() == checksum
         and is_writable(memory, staged.address()) {
       pages.push(staged)
@@ -127,19 +145,18 @@ fn read_staged(memory: Memory, edit destroyed: List<Address>) -> List<Page> {
   pages
 }
 
-fn read_manifest(memory: Memory) -> List<u64>? {
-  manifest = try page.mend(memory.read(layout.manifest))
+fn read_manifest(found: Block) -> List<u64>? {
+  manifest = try page.mend(found)
   payload = manifest.payload()
   if manifest.address() != layout.manifest or payload.size > 8 * max_pages { return none }
   List.filled_by(payload.size / 8, slot => payload.load_le64(8 * slot))
 }
 
-// Between commits the scratch area holds nothing that's needed, so it's mended by wiping it.
-// `destroyed` lists the pages of it that a recovery did need, and couldn't read.
-fn mend_scratch(edit memory: Memory, destroyed: [Address]) -> List<Finding> {
+// `destroyed` lists the scratch pages that a recovery did need, and couldn't read.
+fn scratch_damage(seen: Snapshot, destroyed: [Address]) -> List<Finding> {
   var found = List<Finding>()
-  for address in layout.manifest..layout.first_slot + layout.slot_count {
-    block = memory.read(address)
+  for address in layout.manifest..journal_end {
+    block = seen.at(address)
     if destroyed.has(address) {
       found.push(:lost(address))
     } else if page.mend(block) is some(mended) {
@@ -150,13 +167,14 @@ fn mend_scratch(edit memory: Memory, destroyed: [Address]) -> List<Finding> {
     }
   }
 
-  if not found.is_empty() {
-    lower(edit memory, applying_flag)  // For the same reason as in `commit`.
-    wipe_scratch(edit memory)
-    lower(edit memory, staging_flag)
-  }
-
   found
+}
+
+// Between commits the scratch area holds nothing that's needed, so it's mended by wiping it.
+fn mend_scratch(edit memory: Memory) {
+  lower(edit memory, applying_flag)  // For the same reason as in `commit`.
+  wipe_scratch(edit memory)
+  lower(edit memory, staging_flag)
 }
 
 // Leaves the staging flag raised.
@@ -166,9 +184,7 @@ fn wipe_scratch(edit memory: Memory) {
   // The manifest goes first, so that it never lists a commit of which only some slots are left.
   memory.write(layout.manifest, Page.blank(layout.manifest).block)
   memory.sync()
-  for address in layout.first_slot..layout.first_slot + layout.slot_count {
-    memory.write(address, Page.blank(address).block)
-  }
+  for address in layout.first_slot..journal_end { memory.write(address, Page.blank(address).block) }
 
   memory.sync()
 }

@@ -94,8 +94,6 @@ test "power cuts that garble a commit and then its recovery leave the old pages 
   expect holds(2) or (holds(1) and not is_acknowledged)
 }
 
-const journal_end = layout.first_slot + layout.slot_count
-
 fn corrected_bits(found: [Finding]) -> Int {
   found.sum(finding => if finding is :corrected(_, bits) { bits } else { 0 })
 }

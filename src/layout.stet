@@ -8,10 +8,11 @@ pub type Flag = Address where staging_flag <= it <= applying_flag
 pub const manifest = 3
 pub const first_slot = 4
 pub const slot_count = 59
+pub const journal_end = first_slot + slot_count
 
 // The two copies of the state are kept apart, with the journal between them.
-pub const state_copies: [Address; 2] = [0, first_slot + slot_count]
+pub const state_copies: [Address; 2] = [0, journal_end]
 
 pub const first_log_page = first_slot + slot_count + 1
 
-pub fn is_in_journal(address: Address) -> Bool { staging_flag <= address < first_slot + slot_count }
+pub fn is_in_journal(address: Address) -> Bool { staging_flag <= address < journal_end }
