@@ -18,6 +18,7 @@ import ./hamming { Block }
 import ./layout { Flag, applying_flag, journal_end, staging_flag }
 import ./memory { Memory }
 import ./page { Address, Page }
+import ./promise { Promise, is_applying, is_at_rest, is_recoverable, is_staged, is_staging }
 
 pub const max_pages = layout.slot_count
 
@@ -25,9 +26,19 @@ pub const max_pages = layout.slot_count
 pub fn commit(edit memory: Memory, pages: [Page]) {
   require pages.size <= max_pages, pages.all(each => is_writable(memory, each.address()))
 
-  // If the last commit's final sync failed, this flag may only seem to be lowered.
-  memory.write(applying_flag, flag.lowered(applying_flag))
-  raise(edit memory, staging_flag)
+  // Wherever a reset stops it, the memory will recover to all of these pages or none.
+  spec before = (old memory).promise.before
+  spec after = before.with_pages(pages)
+  claim if is_at_rest(old memory) {
+    is_recoverable(memory) and memory.promise.is_either(before, after)
+  }
+
+  // Once it has returned, the pages are durable, and no reset can take them back.
+  claim if is_at_rest(old memory) and succeeds {
+    is_at_rest(memory) and memory.promise.before == after
+  }
+
+  begin(edit memory)
   stage(edit memory, pages)
   apply(edit memory, pages)
 }
@@ -89,25 +100,120 @@ fn is_writable(memory: Memory, address: Address) -> Bool {
   address < memory.page_count and not layout.is_in_journal(address)
 }
 
+// Step 1.
+fn begin(edit memory: Memory) {
+  spec was = old memory
+  claim memory.promise == was.promise and memory.page_count == was.page_count
+  claim if is_at_rest(was) { is_at_rest(memory) } by {
+    promise.data_and_scratch_are_kept(was, memory)
+  }
+
+  claim if is_at_rest(was) and succeeds { is_staging(memory) } by {
+    promise.data_and_scratch_are_kept(was, memory)
+  }
+
+  // If the last commit's final sync failed, this flag may only seem to be lowered.
+  memory.write(applying_flag, flag.lowered(applying_flag))
+  raise(edit memory, staging_flag)
+}
+
 // Step 2.
 fn stage(edit memory: Memory, pages: [Page]) {
-  for slot, each in pages { memory.write(layout.first_slot + slot, each.block) }
+  require pages.size <= max_pages, pages.all(each => is_writable(memory, each.address()))
+
+  spec was = old memory
+  spec before = was.promise.before
+  spec planned = Promise { before, after: before.with_pages(pages), staged: pages }
+  claim memory.promise == planned and memory.page_count == was.page_count
+  claim if is_staging(was) { is_staging(memory) } by {
+    promise.data_is_kept(was.cells, memory.cells, was.promise)
+  }
+
+  claim if is_at_rest(was) and succeeds { promise.has_staged(memory.cells, pages) } by {
+    if is_at_rest(was) and succeeds {
+      promise.slots_are_filled(was, memory.cells, pages, manifest_of(pages))
+    }
+  }
+
+  memory.promise = proof_only(planned)
+  for slot, each in pages {
+    invariant memory.promise == planned and memory.page_count == was.page_count
+    invariant every at in 0..memory.cells.size {
+      if layout.first_slot <= at < layout.first_slot + slot {
+        memory.cells[at].awaits_sync(pages[at - layout.first_slot].block)
+      } else {
+        memory.cells[at] == was.cells[at]
+      }
+    }
+
+    memory.write(layout.first_slot + slot, each.block)
+  }
+
   memory.write(layout.manifest, manifest_of(pages).block)
   memory.sync()
 }
 
 fn manifest_of(pages: [Page]) -> Page {
+  claim promise.lists(result, pages)
+
   var checksums = List<u8>()
-  for each in pages { checksums.put_le64(each.checksum()) }
+  for done, each in pages {
+    invariant checksums.size == 8 * done
+    invariant every slot in 0..done { checksums.load_le64(8 * slot) == pages[slot].checksum() }
+
+    checksums.put_le64(each.checksum())
+  }
+
   Page.new(layout.manifest, checksums)
 }
 
-// Steps 3 to 5. It writes even a page that looks right, since that may never have been synced.
+// Steps 3 to 5.
 fn apply(edit memory: Memory, pages: [Page]) {
+  spec was = old memory
+  spec is_ready =
+    pages == was.promise.staged and (is_at_rest(was) or is_staged(was) or is_applying(was))
+  claim memory.page_count == was.page_count
+  claim if is_ready {
+    is_recoverable(memory) and memory.promise.is_either(was.promise.before, was.promise.after)
+  }
+
+  claim if is_ready and succeeds {
+    is_at_rest(memory) and memory.promise.before == was.promise.after
+  }
+
+  proof promise.all_includes_the_rest(was.cells, was.promise)
   raise(edit memory, applying_flag)
-  for each in pages { memory.write(each.address(), each.block) }
+  write_in_place(edit memory, pages)
+  spec unsynced = memory.cells
   lower(edit memory, staging_flag)
+  proof if is_ready {
+    promise.commit_is_finished(unsynced, memory.cells, was.promise)
+  }
+
+  memory.promise = proof_only(Promise { ..was.promise, before: was.promise.after })
   lower(edit memory, applying_flag)
+}
+
+// It writes even a page that looks right, since that may never have been synced.
+fn write_in_place(edit memory: Memory, pages: [Page]) {
+  spec was = old memory
+  claim memory.promise == was.promise and memory.page_count == was.page_count
+  claim if is_applying(was) and pages == was.promise.staged { is_applying(memory) } by {
+    if is_applying(was) and pages == was.promise.staged {
+      promise.only_its_pages_change(was, memory)
+    }
+  }
+
+  claim if succeeds { promise.awaits_sync(memory.cells, pages, pages.size) }
+
+  for done, each in pages {
+    invariant memory.promise == was.promise and memory.page_count == was.page_count
+    invariant promise.awaits_sync(memory.cells, pages, done)
+    invariant promise.spares_the_rest(was.cells, memory.cells, pages)
+
+    proof promise.each_page_is_written(pages, pages.size, done)
+    memory.write(each.address(), each.block)
+  }
 }
 
 // Drops the staged commit. The applying flag reads as lowered, and was found as `applying`.
@@ -190,11 +296,21 @@ fn wipe_scratch(edit memory: Memory) {
 }
 
 fn raise(edit memory: Memory, address: Flag) {
+  spec was = old memory
+  claim promise.sets_flag(was, memory, address, flag.raised(address), succeeds) by {
+    promise.data_and_scratch_are_kept(was, memory)
+  }
+
   memory.write(address, flag.raised(address))
   memory.sync()
 }
 
 fn lower(edit memory: Memory, address: Flag) {
+  spec was = old memory
+  claim promise.sets_flag(was, memory, address, flag.lowered(address), succeeds) by {
+    promise.data_and_scratch_are_kept(was, memory)
+  }
+
   memory.write(address, flag.lowered(address))
   memory.sync()
 }

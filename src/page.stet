@@ -42,7 +42,7 @@ pub fn Page.new(address: Address, payload: [u8]) -> Page {
   require payload.size <= capacity
 
   claim result.address() == address
-  claim result.payload() == payload
+  claim result.contents() == payload
 
   var bytes = [u8(0); size]
   bytes[header_rows * row_size..][..payload.size].copy_from(payload)
@@ -75,7 +75,13 @@ pub fn Page.address(self) -> Address { Int(@block[1] & 0xffff_ffff) }
 
 pub fn Page.checksum(self) -> u64 { @block[0] }
 
+pub spec fn Page.contents(self) -> [u8] {
+  to_bytes(@block)[header_rows * row_size..][..payload_size(@block)]
+}
+
 pub fn Page.payload(self) -> List<u8> {
+  claim result == @contents()
+
   copy to_bytes(@block)[header_rows * row_size..][..payload_size(@block)]
 }
 
