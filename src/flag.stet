@@ -62,6 +62,8 @@ pub fn read(address: Flag, found: Block, is_after_reset: Bool = false) -> Readin
         or is_mixture(address, found))
   }
 
+  claim result.is_raised() == (hamming.distance(found, lowered(address)) > max_flips)
+
   // Any damage at all is noticed, so that it gets repaired.
   claim (result == :lowered(0)) == (found == lowered(address))
 

@@ -12,11 +12,14 @@
 //
 // A torn page may still be readable, with no margin left for a flip. So before recovery touches
 // what a flag guards, it writes that flag again, or checks that it has its margin.
+part proofs/journal
+
 import ./findings { Finding }
 import ./flag
 import ./hamming { Block }
 import ./layout { Flag, applying_flag, journal_end, staging_flag }
 import ./memory { Memory }
+import ./model { Cell }
 import ./page { Address, Page }
 import ./promise { Promise, is_applying, is_at_rest, is_recoverable, is_staged, is_staging }
 
@@ -47,17 +50,76 @@ pub fn commit(edit memory: Memory, pages: [Page]) {
 type Snapshot { blocks: List<Block> } where blocks.size == journal_end - staging_flag
 
 fn Snapshot.read(memory: Memory) -> Snapshot {
+  claim if succeeds and reads_agree_with(memory.cells) { result.agrees_with(memory.cells) }
+
   var blocks = List<Block>()
-  for address in staging_flag..journal_end { blocks.push(memory.read(address)) }
+  for address in staging_flag..journal_end {
+    invariant blocks.size == address - staging_flag
+    invariant if reads_agree_with(memory.cells) {
+      every at in staging_flag..address {
+        promise.may_find(memory.cells, at, blocks[at - staging_flag])
+      }
+    }
+
+    blocks.push(memory.read(address))
+  }
+
   Snapshot { blocks }
 }
 
 fn Snapshot.at(self, address: Address) -> Block { @blocks[address - staging_flag] }
 
+// What the proofs assume: each read so far has found no worse damage than model.stet allows.
+pub spec fn reads_agree_with(cells: [Cell]) -> Bool {
+  every Memory.read(_, address) returned found { promise.may_find(cells, address, found) }
+}
+
+spec fn Snapshot.agrees_with(self, cells: [Cell]) -> Bool {
+  every at in staging_flag..journal_end { promise.may_find(cells, at, @blocks[at - staging_flag]) }
+}
+
+// A reset, or flips that were corrected, and nothing worse.
+pub spec fn is_harmless(finding: Finding) -> Bool {
+  finding is :recovered | :abandoned | :corrected(_, _)
+}
+
 // Finishes or abandons a commit that a reset interrupted, and repairs the journal's own pages. Call
 // it before reading anything else. It writes nothing unless it finds something.
 pub fn recover(edit memory: Memory) -> List<Finding> {
+  spec was = old memory
+
+  // Another reset, wherever it comes, leaves the same choice of images or a narrower one.
+  claim if is_recoverable(was) and reads_agree_with(was.cells) {
+    is_recoverable(memory) and memory.promise.is_either(was.promise.before, was.promise.after)
+  }
+
+  // Once it has returned, the memory holds one of them whole, and no page was beyond correction.
+  claim if is_recoverable(was) and reads_agree_with(was.cells) and succeeds {
+    is_at_rest(memory) and every finding in result { is_harmless(finding) }
+  }
+
   seen = Snapshot.read(memory)
+  recover_from(edit memory, seen)
+}
+
+fn recover_from(edit memory: Memory, seen: Snapshot) -> List<Finding> {
+  spec was = old memory
+  spec is_expected = is_recoverable(was) and seen.agrees_with(was.cells)
+  claim if is_expected {
+    is_recoverable(memory) and memory.promise.is_either(was.promise.before, was.promise.after)
+  }
+
+  claim if is_expected and succeeds { is_at_rest(memory) }
+  claim if is_expected and succeeds {
+    every finding in result { is_harmless(finding) }
+  }
+
+  memory.note_boot(proof_only(seen.at(applying_flag)))
+  proof if is_expected {
+    promise.flags_show_the_state(was, memory, seen.at(staging_flag), seen.at(applying_flag))
+  }
+
+  proof if is_expected { scratch_reads_back(seen, was.cells, was.promise.staged) }
   staging = flag.read(staging_flag, seen.at(staging_flag))
   applying = flag.read(applying_flag, seen.at(applying_flag), staging is not :lowered(_))
 
@@ -221,6 +283,14 @@ fn write_in_place(edit memory: Memory, pages: [Page]) {
 // That flag is only written while the scratch area is whole, since a torn write could raise it. The
 // scratch area is only written while that flag has a margin, since flips could raise it too.
 fn abandon(edit memory: Memory, applying: Block) {
+  spec was = old memory
+  spec is_ready = promise.can_abandon(was, applying)
+  claim if is_ready {
+    is_recoverable(memory) and memory.promise.is_either(was.promise.before, was.promise.after)
+  }
+
+  claim if is_ready and succeeds { is_at_rest(memory) }
+
   // Only a reset takes the margin away, so the scratch area is whole.
   if not flag.is_safely_lowered(applying_flag, applying) { lower(edit memory, applying_flag) }
 
@@ -231,6 +301,10 @@ fn abandon(edit memory: Memory, applying: Block) {
 
 // Returns the pages of the staged commit, apart from any that radiation has destroyed.
 fn read_staged(memory: Memory, seen: Snapshot, edit destroyed: List<Address>) -> List<Page> {
+  spec listed = memory.promise.staged
+  spec is_intact = seen.mends_to(listed) and listed.all(each => is_writable(memory, each.address()))
+  claim if is_intact { result == listed and destroyed == old destroyed }
+
   checksums = read_manifest(seen.at(layout.manifest)) else {
     destroyed.push(layout.manifest)
     return []
@@ -238,6 +312,8 @@ fn read_staged(memory: Memory, seen: Snapshot, edit destroyed: List<Address>) ->
 
   var pages = List<Page>()
   for slot, checksum in checksums {
+    invariant if is_intact { pages == listed[..slot] and destroyed == old destroyed }
+
     address = layout.first_slot + slot
     if page.mend(seen.at(address)) is some(staged)
         and staged.checksum() == checksum
@@ -252,6 +328,16 @@ fn read_staged(memory: Memory, seen: Snapshot, edit destroyed: List<Address>) ->
 }
 
 fn read_manifest(found: Block) -> List<u64>? {
+  claim if page.mend(found) is some(manifest)
+      and manifest.address() == layout.manifest
+      and manifest.contents().size <= 8 * max_pages {
+    result is some(checksums)
+      and checksums.size == manifest.contents().size / 8
+      and every slot in 0..checksums.size {
+        checksums[slot] == manifest.contents().load_le64(8 * slot)
+      }
+  }
+
   manifest = try page.mend(found)
   payload = manifest.payload()
   if manifest.address() != layout.manifest or payload.size > 8 * max_pages { return none }
@@ -260,6 +346,10 @@ fn read_manifest(found: Block) -> List<u64>? {
 
 // `destroyed` lists the scratch pages that a recovery did need, and couldn't read.
 fn scratch_damage(seen: Snapshot, destroyed: [Address]) -> List<Finding> {
+  claim if seen.is_correctable() and destroyed.is_empty() {
+    every finding in result { is_harmless(finding) }
+  }
+
   var found = List<Finding>()
   for address in layout.manifest..journal_end {
     block = seen.at(address)
@@ -278,6 +368,13 @@ fn scratch_damage(seen: Snapshot, destroyed: [Address]) -> List<Finding> {
 
 // Between commits the scratch area holds nothing that's needed, so it's mended by wiping it.
 fn mend_scratch(edit memory: Memory) {
+  claim if is_at_rest(old memory) {
+    is_recoverable(memory)
+      and memory.promise.is_either((old memory).promise.before, (old memory).promise.before)
+  }
+
+  claim if is_at_rest(old memory) and succeeds { is_at_rest(memory) }
+
   lower(edit memory, applying_flag)  // For the same reason as in `commit`.
   wipe_scratch(edit memory)
   lower(edit memory, staging_flag)
@@ -285,12 +382,53 @@ fn mend_scratch(edit memory: Memory) {
 
 // Leaves the staging flag raised.
 fn wipe_scratch(edit memory: Memory) {
+  spec was = old memory
+  spec is_ready =
+    (is_at_rest(was) or is_staging(was) or is_staged(was)) and promise.stays_lowered(was.cells)
+  claim if is_ready {
+    is_recoverable(memory) and memory.promise.is_either(was.promise.before, was.promise.after)
+  }
+
+  claim if is_ready and succeeds {
+    is_at_rest(memory) and memory.promise.before == was.promise.before
+  }
+
   raise(edit memory, staging_flag)
+  memory.promise =
+    proof_only(Promise { before: was.promise.before, after: was.promise.before, staged: [] })
+  blank_scratch(edit memory)
+  proof promise.nothing_changes_nothing(memory.promise.before)
+}
+
+fn blank_scratch(edit memory: Memory) {
+  spec was = old memory
+  claim memory.promise == was.promise
+  claim if is_staging(was) { is_staging(memory) } by {
+    promise.data_is_kept(was.cells, memory.cells, was.promise)
+  }
+
+  claim if succeeds { promise.has_staged(memory.cells, []) } by {
+    if succeeds { promise.scratch_is_blank(memory.cells) }
+  }
 
   // The manifest goes first, so that it never lists a commit of which only some slots are left.
   memory.write(layout.manifest, Page.blank(layout.manifest).block)
   memory.sync()
-  for address in layout.first_slot..journal_end { memory.write(address, Page.blank(address).block) }
+  spec unlisted = memory.cells
+  for address in layout.first_slot..journal_end {
+    invariant memory.promise == was.promise
+      and memory.page_count == was.page_count
+      and address <= memory.page_count
+    invariant every at in 0..memory.cells.size {
+      if layout.first_slot <= at < address {
+        memory.cells[at].awaits_sync(Page.blank(at).block)
+      } else {
+        memory.cells[at] == unlisted[at]
+      }
+    }
+
+    memory.write(address, Page.blank(address).block)
+  }
 
   memory.sync()
 }

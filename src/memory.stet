@@ -113,3 +113,12 @@ pub fn Memory.sync(edit self) {
   @file.sync()
   @cells = proof_only(cells.map(cell => cell.after_sync()))
 }
+
+// Only for proofs. No later sync is trusted to save what came before a boot, and the boot has found
+// the applying flag as it's given here.
+pub fn Memory.note_boot(edit self, applying: ProofOnly<Block>) {
+  claim @page_count == old @page_count and @promise == old @promise
+  claim every at in 0..@page_count { @cells[at] == (old @cells)[at].after_boot(at, applying) }
+
+  @cells = proof_only(range_list(0, @page_count).map(at => @cells[at].after_boot(at, applying)))
+}

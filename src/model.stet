@@ -70,11 +70,11 @@ pub spec fn Cell.after_reset(self) -> Cell {
   if @status is :written { Cell { ..self, status: :torn } } else { self }
 }
 
-// The applying flag's cell, once a boot has found this in it.
-pub spec fn Cell.after_reading(self, found: Block) -> Cell {
-  is_near = distance(found, flag.lowered(applying_flag)) <= 64
-  Cell {
-    ..self,
-    margin: if is_near { :wide } else if @margin is :unknown { :unknown } else { :narrow },
-  }
+// `applying` is what the boot found in the applying flag.
+pub spec fn Cell.after_boot(self, address: Int, applying: Block) -> Cell {
+  if address != applying_flag { return @after_reset() }
+
+  is_near = distance(applying, flag.lowered(applying_flag)) <= 64
+  margin: Margin = if is_near { :wide } else if @margin is :unknown { :unknown } else { :narrow }
+  Cell { ..@after_reset(), margin }
 }

@@ -43,6 +43,11 @@ pub spec fn Image.with_pages(self, pages: [Page]) -> Image {
   }
 }
 
+// Could a boot find this at that address?
+pub spec fn may_find(cells: [Cell], address: Int, found: Block) -> Bool {
+  0 <= address < cells.size and cells[address].may_read_as(address, found)
+}
+
 pub spec fn is_data(address: Int) -> Bool { not staging_flag <= address < journal_end }
 
 // Every page outside the journal is whole and durable, and is the image's.
@@ -103,7 +108,7 @@ pub spec fn stays_lowered(cells: [Cell]) -> Bool {
 
   (cell, lowered) = (cells[applying_flag], flag.lowered(applying_flag))
   cell.holds(lowered)
-    or (cell.margin is not :unknown and (cell.status is :torn or cell.block == lowered))
+    or (cell.margin is not :unknown and (cell.status is not :written or cell.block == lowered))
 }
 
 // Between commits, the flags may read either way, since the staged commit would change nothing.

@@ -188,3 +188,55 @@ pub proof fn commit_is_finished(was: [Cell], now: [Cell], promise: Promise) {
   unfold holds_the_rest(was, promise)
   unfold holds(now, promise.after)
 }
+
+pub proof fn nothing_changes_nothing(image: Image) {
+  claim image.follows(image, [])
+
+  unfold image.follows(image, [])
+}
+
+pub proof fn scratch_is_blank(cells: [Cell]) {
+  require cells.size >= journal_end
+  require every at in layout.manifest..journal_end { cells[at].holds(Page.blank(at).block) }
+  claim has_staged(cells, [])
+
+  a_page_is_sound(cells[layout.manifest], Page.blank(layout.manifest))
+  prove every at in layout.manifest..journal_end { is_sound(cells[at]) } by {
+    a_page_is_sound(cells[at], Page.blank(at))
+  }
+
+  unfold is_scratch_sound(cells)
+  unfold has_staged(cells, [])
+}
+
+// No page outside the journal is torn, and it's safe to write the scratch area or else the applying
+// flag.
+pub spec fn can_abandon(memory: Memory, applying: Block) -> Bool {
+  (is_at_rest(memory) or is_staging(memory) or is_staged(memory))
+    and if flag.is_safely_lowered(applying_flag, applying) {
+      stays_lowered(memory.cells)
+    } else {
+      is_at_rest(memory) or is_staged(memory) or memory.cells[applying_flag].margin is :narrow
+    }
+}
+
+// `now` is the memory as a boot finds it, with these blocks in its flags.
+pub proof fn flags_show_the_state(was: Memory, now: Memory, staging: Block, applying: Block) {
+  require is_recoverable(was), now.promise == was.promise, now.page_count == was.page_count
+  require may_find(was.cells, staging_flag, staging), may_find(was.cells, applying_flag, applying)
+  require every at in 0..was.page_count { now.cells[at] == was.cells[at].after_boot(at, applying) }
+
+  spec is_staging_up = hamming.distance(staging, flag.lowered(staging_flag)) > 128
+  spec is_applying_up = hamming.distance(applying, flag.lowered(applying_flag)) > 128
+  claim if is_applying_up {
+    (is_at_rest(now) or is_staged(now) or is_applying(now))
+      and has_staged(was.cells, was.promise.staged)
+  }
+
+  claim if not is_applying_up { can_abandon(now, applying) }
+  claim if not is_applying_up and not is_staging_up {
+    is_at_rest(now) and has_staged(was.cells, was.promise.staged)
+  }
+
+  data_and_scratch_are_kept(was, now)
+}

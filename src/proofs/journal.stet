@@ -1,0 +1,36 @@
+part of journal
+
+spec fn Snapshot.is_correctable(self) -> Bool {
+  every at in layout.manifest..journal_end { page.mend(@blocks[at - staging_flag]) is not none }
+}
+
+// Once its flips are corrected, the scratch area holds this commit.
+spec fn Snapshot.mends_to(self, pages: [Page]) -> Bool {
+  pages.size <= max_pages
+    and (every slot in 0..pages.size {
+      page.mend(@blocks[layout.first_slot + slot - staging_flag]) == pages[slot]
+    })
+    and page.mend(@blocks[layout.manifest - staging_flag]) is some(manifest)
+    and promise.lists(manifest, pages)
+}
+
+proof fn scratch_reads_back(seen: Snapshot, cells: [Cell], pages: [Page]) {
+  require seen.agrees_with(cells)
+  claim if promise.has_staged(cells, pages) {
+    seen.is_correctable() and seen.mends_to(pages) and every each in pages {
+      each.address() < cells.size and promise.is_data(each.address())
+    }
+  }
+
+  if not promise.has_staged(cells, pages) { return }
+  unfold promise.has_staged(cells, pages)
+  unfold promise.is_scratch_sound(cells)
+  prove every at in layout.manifest..journal_end {
+    page.mend(seen.blocks[at - staging_flag]) is some(mended)
+      and mended.block == cells[at].block
+      and page.mend(cells[at].block) == mended
+  } by {
+    prove promise.may_find(cells, at, seen.blocks[at - staging_flag])
+    unfold promise.is_sound(cells[at])
+  }
+}
