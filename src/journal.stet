@@ -78,6 +78,22 @@ spec fn Snapshot.agrees_with(self, cells: [Cell]) -> Bool {
   every at in staging_flag..journal_end { promise.may_find(cells, at, @blocks[at - staging_flag]) }
 }
 
+spec fn Snapshot.counts_real_flips(self, finding: Finding, cells: [Cell]) -> Bool {
+  if finding is :corrected(address, bits) and address >= layout.manifest {
+    address < min(journal_end, cells.size)
+      and cells[address].status is :settled
+      and bits == hamming.distance(@at(address), cells[address].block)
+  }
+}
+
+// This flag was lowered whole, and its flips, if any, haven't just turned bytes into the raised
+// image's.
+spec fn Snapshot.is_idle(self, cells: [Cell], address: Flag) -> Bool {
+  address < cells.size
+    and cells[address].holds(flag.lowered(address))
+    and (@at(address) == flag.lowered(address) or not flag.is_mixture(address, @at(address)))
+}
+
 // A reset, or flips that were corrected, and nothing worse.
 pub spec fn is_harmless(finding: Finding) -> Bool {
   finding is :recovered | :abandoned | :corrected(_, _)
@@ -114,6 +130,27 @@ fn recover_from(edit memory: Memory, seen: Snapshot) -> List<Finding> {
     every finding in result { is_harmless(finding) }
   }
 
+  // Bits that are reported as corrected in the scratch area were flipped, and not torn.
+  claim if is_expected and succeeds {
+    every finding in result { seen.counts_real_flips(finding, was.cells) }
+  }
+
+  // Flips in an idle journal aren't taken for a reset, unless one could have left the same bits.
+  claim if is_expected
+      and succeeds
+      and seen.is_idle(was.cells, staging_flag)
+      and seen.is_idle(was.cells, applying_flag) {
+    every finding in result { finding is :corrected(_, _) }
+  }
+
+  // A reset that left either flag raised is reported.
+  claim if is_expected
+      and succeeds
+      and (promise.stays_raised(was.cells, staging_flag)
+        or promise.stays_raised(was.cells, applying_flag)) {
+    result.has(:recovered) or result.has(:abandoned)
+  }
+
   memory.note_boot(proof_only(seen.at(applying_flag)))
   proof if is_expected {
     promise.flags_show_the_state(was, memory, seen.at(staging_flag), seen.at(applying_flag))
@@ -145,6 +182,12 @@ fn recover_from(edit memory: Memory, seen: Snapshot) -> List<Finding> {
   }
 
   damage = scratch_damage(seen, destroyed)
+  prove if is_expected {
+    every finding in damage { seen.counts_real_flips(finding, was.cells) }
+  } by {
+    corrections_are_real(seen, was.cells, was.promise.staged, damage)
+  }
+
   if not damage.is_empty() { mend_scratch(edit memory) }
   found + damage
 }
@@ -156,6 +199,23 @@ pub fn initial_block(address: Address) -> Block {
   } else {
     Page.blank(address).block
   }
+}
+
+// Where the claims above start from: a new memory is at rest, and reads as the model allows.
+pub proof fn new_memory_is_at_rest(memory: Memory, image: promise.Image) {
+  require memory.page_count >= journal_end, image.blocks.size == memory.page_count
+  require every at in staging_flag..journal_end { image.blocks[at] == initial_block(at) }
+  require every at in 0..memory.page_count {
+    memory.cells[at] == Cell { block: image.blocks[at], status: :settled }
+  }
+
+  require memory.promise == Promise { before: image, after: image, staged: [] }
+  claim is_at_rest(memory)
+  claim every at in 0..memory.page_count { promise.may_find(memory.cells, at, image.blocks[at]) }
+
+  promise.nothing_changes_nothing(image)
+  promise.scratch_is_blank(memory.cells)
+  unfold promise.holds(memory.cells, image)
 }
 
 fn is_writable(memory: Memory, address: Address) -> Bool {
@@ -347,7 +407,7 @@ fn read_manifest(found: Block) -> List<u64>? {
 // `destroyed` lists the scratch pages that a recovery did need, and couldn't read.
 fn scratch_damage(seen: Snapshot, destroyed: [Address]) -> List<Finding> {
   claim if seen.is_correctable() and destroyed.is_empty() {
-    every finding in result { is_harmless(finding) }
+    every finding in result { seen.is_correction(finding) }
   }
 
   var found = List<Finding>()
@@ -375,7 +435,7 @@ fn mend_scratch(edit memory: Memory) {
 
   claim if is_at_rest(old memory) and succeeds { is_at_rest(memory) }
 
-  lower(edit memory, applying_flag)  // For the same reason as in `commit`.
+  lower(edit memory, applying_flag)  // For the same reason as in `begin`.
   wipe_scratch(edit memory)
   lower(edit memory, staging_flag)
 }

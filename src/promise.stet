@@ -43,6 +43,20 @@ pub spec fn Image.with_pages(self, pages: [Page]) -> Image {
   }
 }
 
+// A repair writes the page that the image has already, so a reset leaves that page either way.
+pub proof fn repair_keeps_the_page(image: Image, pages: [Page], address: Size) {
+  require address < image.blocks.size
+  require every each in pages {
+    if each.address() == address { each.block == image.blocks[address] }
+  }
+
+  claim image.with_pages(pages).blocks[address] == image.blocks[address]
+
+  prove every end in 0..=pages.size {
+    (last_write(pages, end, address) else image.blocks[address]) == image.blocks[address]
+  }
+}
+
 // Could a boot find this at that address?
 pub spec fn may_find(cells: [Cell], address: Int, found: Block) -> Bool {
   0 <= address < cells.size and cells[address].may_read_as(address, found)

@@ -4,6 +4,13 @@ spec fn Snapshot.is_correctable(self) -> Bool {
   every at in layout.manifest..journal_end { page.mend(@blocks[at - staging_flag]) is not none }
 }
 
+spec fn Snapshot.is_correction(self, finding: Finding) -> Bool {
+  finding is :corrected(address, bits)
+    and layout.manifest <= address < journal_end
+    and page.mend(@at(address)) is some(mended)
+    and bits == hamming.distance(@at(address), mended.block)
+}
+
 // Once its flips are corrected, the scratch area holds this commit.
 spec fn Snapshot.mends_to(self, pages: [Page]) -> Bool {
   pages.size <= max_pages
@@ -27,10 +34,29 @@ proof fn scratch_reads_back(seen: Snapshot, cells: [Cell], pages: [Page]) {
   unfold promise.is_scratch_sound(cells)
   prove every at in layout.manifest..journal_end {
     page.mend(seen.blocks[at - staging_flag]) is some(mended)
+      and cells[at].status is :settled
       and mended.block == cells[at].block
       and page.mend(cells[at].block) == mended
   } by {
     prove promise.may_find(cells, at, seen.blocks[at - staging_flag])
     unfold promise.is_sound(cells[at])
+  }
+}
+
+proof fn correction_is_real(seen: Snapshot, cells: [Cell], pages: [Page], finding: Finding) {
+  require seen.agrees_with(cells), promise.has_staged(cells, pages), seen.is_correction(finding)
+  claim seen.counts_real_flips(finding, cells)
+
+  scratch_reads_back(seen, cells, pages)
+  if finding is :corrected(address, _) and page.mend(seen.at(address)) is some(mended) {
+    prove identical(mended.block, cells[address].block)
+  }
+}
+
+proof fn corrections_are_real(seen: Snapshot, cells: [Cell], pages: [Page], found: [Finding]) {
+  require seen.agrees_with(cells), promise.has_staged(cells, pages)
+  require every finding in found { seen.is_correction(finding) }
+  claim every finding in found { seen.counts_real_flips(finding, cells) } by {
+    correction_is_real(seen, cells, pages, finding)
   }
 }
