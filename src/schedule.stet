@@ -126,9 +126,12 @@ pub fn Schedule.finish_round(edit self, visits: Visits) {
   self = Schedule { turn: (@turn + 1) % sweep_rounds, heat, missed }
 }
 
+// The heat that a region has after more errors.
+pub spec fn warmed(heat: Int, errors: Int) -> Int { min(heat + errors * heat_per_error, max_heat) }
+
 // Heat stops at a level that takes billions of errors to reach.
 pub fn Schedule.note_errors(edit self, region: Region, errors: u32) {
-  claim @heat[region] == min(old @heat[region] + errors * heat_per_error, max_heat)
+  claim @heat[region] == warmed(old @heat[region], errors)
   claim every other in 0..region_count {
     if other != region { @heat[other] == old @heat[other] }
   }

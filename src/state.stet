@@ -48,8 +48,18 @@ pub fn State.pages_of(self, region: schedule.Region) -> (Size, Size) {
   (schedule.first_page(region, pages), schedule.first_page(region + 1, pages))
 }
 
+pub spec fn State.has_log_page(self, address: Int) -> Bool {
+  0 <= address - layout.first_log_page < @log_pages
+}
+
+pub fn State.region_of(self, index: Size) -> schedule.Region {
+  require index < @log_pages
+
+  schedule.region_of(index, u32(@log_pages))
+}
+
 pub fn State.note_errors(edit self, index: Size, errors: u32) {
-  @schedule.note_errors(schedule.region_of(index, u32(@log_pages)), errors)
+  @schedule.note_errors(@region_of(index), errors)
 }
 
 pub fn Totals.count(edit self, finding: Finding) {

@@ -24,6 +24,14 @@ pub type Store {
   unsaved: List<Finding> = [],  // whose repairs and counts wait for the next commit
   saved: List<Finding> = [],
 }
+  // Only a round of the patrol moves the schedule on, or cools a region.
+  claim every method except [patrol] {
+    @state.log_pages == old @state.log_pages
+      and @state.schedule.missed == old @state.schedule.missed
+      and every region in 0..region_count {
+        @state.schedule.heat[region] >= old @state.schedule.heat[region]
+      }
+  }
 
 // A commit always has room for the copies of the state.
 const max_queued = journal.max_pages - layout.state_copies.size
@@ -70,6 +78,19 @@ data Mended { page: Page, flips: Size }
 
 // Returns none if the page is beyond repair. A sound page in the wrong place counts as that too.
 fn read_page(opened: Memory, address: Address) -> Mended? {
+  claim if succeeds { Memory.read(_, address) returned _ }
+
+  // One flipped bit per code word is corrected, and counted exactly.
+  claim every sent: Page {
+    every Memory.read(_, _) returned found {
+      if succeeds
+          and sent.address() == address
+          and hamming.has_one_flip_per_word_at_most(sent.block, found) {
+        result == Mended { page: sent, flips: hamming.distance(found, sent.block) }
+      }
+    }
+  }
+
   block = opened.read(address)
   mended = try page.mend(block)
   if mended.address() != address { return none }
@@ -116,9 +137,30 @@ fn salvage_state(opened: Memory, log_pages: LogPages) -> State {
   State { log_pages, log_size: size, samples, written_pages: size.ceil_div(chunk_capacity) }
 }
 
+// The flips in all the pages that have been read so far.
+spec fn flips_found() -> Int {
+  read_page.calls.sum(call => if call.result is some(some(mended)) { mended.flips } else { 0 })
+}
+
 // Reads a page of the log, and queues its repair if it needs one. A page that's beyond repair is
 // left as it is, in case someone can make more of it.
 fn Store.inspect(edit self, index: Size) -> Page? {
+  require index < @state.log_pages
+
+  spec region = old @state.region_of(index)
+  claim read_page.calls.size == 1
+  claim if succeeds { read_page(_, first_log_page + index) returned _ }
+  claim every read_page(_, address) returned _ { address == first_log_page + index }
+  claim if succeeds {
+    @state.schedule.heat[region] == schedule.warmed(old @state.schedule.heat[region], flips_found())
+  }
+
+  claim every other in 0..region_count {
+    if other != region {
+      @state.schedule.heat[other] == old @state.schedule.heat[other]
+    }
+  }
+
   address = first_log_page + index
   mended = try read_page(@memory, address)
   if mended.flips > 0 {
