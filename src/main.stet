@@ -2,6 +2,7 @@
 import cli
 import io
 import ./findings { Finding }
+import ./journal
 import ./layout { first_log_page }
 import ./memory
 import ./page { Address }
@@ -10,6 +11,22 @@ import ./samples { Gap }
 import ./schedule
 import ./state { LogPages, State }
 import ./store { Store }
+
+// The engine writes through the journal alone. Only simulated radiation goes around it.
+claim never uses memory.Memory.write except [
+  journal.commit,
+  journal.recover,
+  radiation.flip,
+  radiation.shower,
+]
+
+claim never uses files except [
+  files.read,
+  memory.create,
+  memory.open,
+  memory.Memory.write,
+  memory.Memory.sync,
+]
 
 // Keeps a space probe's sample log in pages that mend flipped bits.
 data Options {
@@ -132,6 +149,9 @@ fn warn(found: [Finding]) {
 }
 
 fn append(folder: Path, reset_after: Size?) -> Exit {
+  // Samples aren't acknowledged until they're stored.
+  claim before Console.print(_) { Store.append returned _ }
+
   // The input is read before the store is opened, so that a slow writer holds nobody up.
   most = memory.size_in_bytes(folder)
   var lines = io.stdin().read_all(most) catch io.Error { reason: :too_large, .. } {

@@ -13,6 +13,8 @@ pub data Position { samples: Int, offset: Int = 0 }
 pub data Chunk { start: Position, text: List<u8> = [] }
 
 pub fn Chunk.end(self) -> Position {
+  claim result.samples == @start.samples + @text.count(byte => byte == '\n')
+
   last_break = @text.find_last('\n')
     else return Position { samples: @start.samples, offset: @start.offset + @text.size }
 

@@ -137,6 +137,35 @@ fn salvage_state(opened: Memory, log_pages: LogPages) -> State {
   State { log_pages, log_size: size, samples, written_pages: size.ceil_div(chunk_capacity) }
 }
 
+spec fn is_committed(written: Page) -> Bool {
+  any journal.commit(_, pages) returned _ { pages.has(written) }
+}
+
+spec fn Store.is_queued_or_written(self, written: Page) -> Bool {
+  @queued.has(written) or is_committed(written)
+}
+
+// Each page of the log that has been read with flips is being rewritten, or has been.
+spec fn Store.keeps_repairs(self) -> Bool {
+  after read_page(_, address) returned found {
+    if address >= first_log_page and found is some(mended) and mended.flips > 0 {
+      @is_queued_or_written(mended.page)
+    }
+  }
+}
+
+// Nothing is waiting, and the journal's last commit ended with both copies of the state as it is
+// now.
+spec fn Store.is_saved(self) -> Bool {
+  @queued.is_empty()
+    and last journal.commit(_, pages) returned _
+    and pages.size >= 2
+    and every which in 0..2 {
+      saved = pages[pages.size - 2 + which]
+      saved.address() == layout.state_copies[which] and saved.contents() == bytes.encode(@state)
+    }
+}
+
 // The flips in all the pages that have been read so far.
 spec fn flips_found() -> Int {
   read_page.calls.sum(call => if call.result is some(some(mended)) { mended.flips } else { 0 })
@@ -161,6 +190,12 @@ fn Store.inspect(edit self, index: Size) -> Page? {
     }
   }
 
+  claim if succeeds {
+    every each in old @queued { @is_queued_or_written(each) }
+  }
+
+  claim if succeeds { @keeps_repairs() }
+
   address = first_log_page + index
   mended = try read_page(@memory, address)
   if mended.flips > 0 {
@@ -175,6 +210,10 @@ fn Store.inspect(edit self, index: Size) -> Page? {
 // Any commit that makes room comes first, so what the caller does to the state next is saved
 // together with this page.
 fn Store.queue(edit self, take written: Page) {
+  claim if succeeds {
+    @queued.has(written) and every each in old @queued { @is_queued_or_written(each) }
+  }
+
   if @queued.size == max_queued { @commit() }
   @queued.push(written)
 }
@@ -186,6 +225,12 @@ fn Store.note(edit self, finding: Finding) {
 
 // Writes the queued pages and the state, all or nothing.
 fn Store.commit(edit self) {
+  claim @state == old @state
+  claim if succeeds { @is_saved() }
+  claim if succeeds {
+    every each in old @queued { is_committed(each) }
+  }
+
   payload = bytes.encode(@state)
   for address in layout.state_copies { @queued.push(Page.new(address, payload)) }
   journal.commit(edit @memory, @queued)

@@ -11,6 +11,17 @@ pub data LogFull { needed_bytes: Size, free_bytes: Size }
 pub fn Store.append(edit self, lines: [u8]) {
   require lines.is_empty() or lines.ends_with("\n")
 
+  // It doesn't return until the journal has committed the log's new end, which counts every line.
+  claim if succeeds and not lines.is_empty() { @is_saved() }
+  claim if succeeds {
+    @state.samples == old @state.samples + lines.count(byte => byte == '\n')
+  }
+
+  // The commits that make room on the way still have the old end.
+  claim before Store.queue(store, _) {
+    store.state.samples == old @state.samples and store.state.log_size == old @state.log_size
+  }
+
   if lines.is_empty() { return }
   var (first_index, first) = @open_chunk()
   start = first_index * chunk_capacity + first.text.size
@@ -22,6 +33,10 @@ pub fn Store.append(edit self, lines: [u8]) {
 
   var done = first.fill(lines), end = first.end(), index = first_index + 1
   while done < lines.size {
+    invariant done <= lines.size
+      and end.samples == old @state.samples + lines[..done].count(byte => byte == '\n')
+    invariant @state.samples == old @state.samples and @state.log_size == old @state.log_size
+
     var chunk = Chunk { start: end }
     done += chunk.fill(lines[done..])
     end = chunk.end()
@@ -52,6 +67,11 @@ pub fn Store.read<E>(edit self, deliver: fn(Int, [u8]) fails E) -> List<Gap> {
 // Returns the chunk that the next sample starts in, and its page. That's a new one if the last is
 // full or lost.
 fn Store.open_chunk(edit self) -> (Size, Chunk) {
+  claim @state.samples == old @state.samples and @state.log_size == old @state.log_size
+  claim if succeeds {
+    result.1.start.samples + result.1.text.count(byte => byte == '\n') == @state.samples
+  }
+
   (index, used) = (@state.log_size / chunk_capacity, @state.log_size % chunk_capacity)
   end = Position { samples: @state.samples }
   if used > 0 and @read_chunk(index) is some(last) and last.end() == end { return (index, last) }

@@ -37,6 +37,10 @@ pub fn Store.patrol(edit self) -> List<Region> {
     }
   }
 
+  // Every repair has gone through the journal, and so has the schedule.
+  claim if succeeds { @is_saved() }
+  claim if succeeds { @keeps_repairs() }
+
   var found = journal.recover(edit @memory)
   _ = read_state(@memory, edit found)
   for finding in found { @note(finding) }
@@ -51,6 +55,7 @@ pub fn Store.patrol(edit self) -> List<Region> {
       }
     }
 
+    invariant @keeps_repairs()
     invariant every other in 0..region_count {
       @state.schedule.heat[other] >= was.schedule.heat[other]
     }
@@ -97,9 +102,17 @@ fn Store.visit(edit self, region: Region) {
     if other != region { @state.schedule.heat[other] == was.schedule.heat[other] }
   }
 
+  claim if succeeds { @keeps_repairs() }
+  claim if succeeds {
+    every each in old @queued { @is_queued_or_written(each) }
+  }
+
   (from, to) = @state.pages_of(region)
   var lost: u32 = 0
   for index in from..to {
+    invariant @keeps_repairs()
+    invariant every each in old @queued { @is_queued_or_written(each) }
+
     if @inspect(index) is not none { continue }
 
     address = first_log_page + index
