@@ -233,6 +233,8 @@ fn Store.commit(edit self) {
 
   payload = bytes.encode(@state)
   for address in layout.state_copies { @queued.push(Page.new(address, payload)) }
+
+  // allow(slow-guard): it looks at 59 addresses at most, before five syncs.
   journal.commit(edit @memory, @queued)
   @queued.clear()
   @saved.append(replace(edit @unsaved, []))

@@ -305,3 +305,65 @@ fn finishes(
 
   true
 }
+
+// Damage far beyond the codes: pages are ruined anywhere, even between a reset and its recovery.
+// Each sample says which append it's from, so a wrong one can't pass for another.
+test "whatever is ruined, a sample is right under its own number, or is reported as lost" (
+  seed: Int,
+) {
+  set_time_limit(120s)
+  create("probe", 32)
+  var rng = random.new(seed), stored = List<Text>()
+  for step in 0..8 {
+    lines = List.filled_by(1 + rng.below(3), at => "{step}.{at};".repeat(1 + rng.below(250)))
+    cut = rng.below(20) * page.size + rng.below(page.size)
+    is_acknowledged = finishes(() => append(lines.join("\n") + "\n", reset_after: cut))
+
+    // One copy of the state is spared, so that the log's end is known.
+    for _ in 0..rng.below(3) {
+      faults.destroy(
+        rng.choice([0, layout.manifest, layout.first_slot, first_log_page + rng.below(12)]) else 0
+      )
+    }
+
+    samples = saved_state().samples
+    expect samples == stored.size + lines.size or (samples == stored.size and not is_acknowledged)
+    if samples > stored.size { stored.append(lines) }
+
+    var store = open("probe"), numbers = List<Int>()
+    gaps = store.read((number, sample) => {
+      expect sample == stored[number - 1].bytes
+      numbers.push(number)
+    })
+
+    for gap in gaps {
+      for number in gap.first..=gap.last { numbers.push(number) }
+    }
+
+    expect numbers.sorted() == List.filled_by(stored.size, at => at + 1)
+  }
+}
+
+// An append of two pages writes them to their places with its 9th and 10th writes, and then the
+// state.
+test "what a ruined journal left past the log's end is never read as a later append's samples" {
+  create("probe", 32)
+  append("first\n")
+  expect append("old\n".repeat(300), reset_after: 10 * page.size) fails memory.Reset {}
+  faults.destroy(layout.manifest)
+  expect boot() == [:recovered, :lost(layout.manifest)]
+
+  // The reset comes just before the new samples are written to their places.
+  before = faults.image()
+  earlier = Disk.write_at.calls.size
+  append("new\n".repeat(300))
+  addresses = Disk.write_at.calls[earlier..].map(call => call.args.at / page.size)
+  written =
+    addresses.find_last_where(address => address == first_log_page + 1) else panic("it's written")
+  faults.overwrite(0, before)
+  expect append("new\n".repeat(300), reset_after: written * page.size) fails memory.Reset {}
+  faults.destroy(layout.first_slot + each(0, 1))
+
+  found = contents()
+  expect found.text.starts_with("first\n") and not found.text.contains("old") and found.gaps != []
+}

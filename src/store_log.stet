@@ -31,6 +31,8 @@ pub fn Store.append(edit self, lines: [u8]) {
     fail LogFull { needed_bytes: lines.size, free_bytes }
   }
 
+  @erase_leftovers(start + lines.size)
+
   var done = first.fill(lines), end = first.end(), index = first_index + 1
   while done < lines.size {
     invariant done <= lines.size
@@ -76,6 +78,29 @@ fn Store.open_chunk(edit self) -> (Size, Chunk) {
   end = Position { samples: @state.samples }
   if used > 0 and @read_chunk(index) is some(last) and last.end() == end { return (index, last) }
   (@state.used_pages(), Chunk { start: end })
+}
+
+// If the journal was ever destroyed in mid-commit, text may have been left past the log's end. It
+// has to go before the end moves over it, or it would be read as samples if that commit lost a page
+// too.
+fn Store.erase_leftovers(edit self, new_size: Size) {
+  claim @state == old @state
+  claim before Store.queue(store, _) { store.state == old @state }
+
+  var has_erased = false
+  for index in @state.log_size / chunk_capacity..new_size.ceil_div(chunk_capacity) {
+    address = first_log_page + index
+    mended = read_page(@memory, address) else continue
+    var chunk = Chunk.from_payload(mended.page.payload()) else continue
+    kept = max(@state.log_size - index * chunk_capacity, 0)
+    if chunk.text.size <= kept { continue }
+
+    chunk.text.truncate(kept)
+    @queue(if kept == 0 { Page.blank(address) } else { Page.new(address, chunk.to_payload()) })
+    has_erased = true
+  }
+
+  if has_erased { @commit() }
 }
 
 // The state has the last word on where the log ends. A page can only hold more than that if the
