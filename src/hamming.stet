@@ -155,11 +155,7 @@ pub fn distance(a: Block, b: Block) -> Size {
   }
 
   var bits = 0
-  for row in 0..row_count {
-    invariant bits == bits_apart(a, b, row)
-
-    bits += (a[row] ^ b[row]).count_ones()
-  }
+  for row in 0..row_count { bits += (a[row] ^ b[row]).count_ones() }
 
   bits
 }

@@ -54,7 +54,6 @@ fn Snapshot.read(memory: Memory) -> Snapshot {
 
   var blocks = List<Block>()
   for address in staging_flag..journal_end {
-    invariant blocks.size == address - staging_flag
     invariant if reads_agree_with(memory.cells) {
       every at in staging_flag..address {
         promise.may_find(memory.cells, at, blocks[at - staging_flag])
@@ -213,9 +212,7 @@ pub proof fn new_memory_is_at_rest(memory: Memory, image: promise.Image) {
   claim is_at_rest(memory)
   claim every at in 0..memory.page_count { promise.may_find(memory.cells, at, image.blocks[at]) }
 
-  promise.nothing_changes_nothing(image)
   promise.scratch_is_blank(memory.cells)
-  unfold promise.holds(memory.cells, image)
 }
 
 fn is_writable(memory: Memory, address: Address) -> Bool {
@@ -226,13 +223,8 @@ fn is_writable(memory: Memory, address: Address) -> Bool {
 fn begin(edit memory: Memory) {
   spec was = old memory
   claim memory.promise == was.promise and memory.page_count == was.page_count
-  claim if is_at_rest(was) { is_at_rest(memory) } by {
-    promise.data_and_scratch_are_kept(was, memory)
-  }
-
-  claim if is_at_rest(was) and succeeds { is_staging(memory) } by {
-    promise.data_and_scratch_are_kept(was, memory)
-  }
+  claim if is_at_rest(was) { is_at_rest(memory) }
+  claim if is_at_rest(was) and succeeds { is_staging(memory) }
 
   // If the last commit's final sync failed, this flag may only seem to be lowered.
   memory.write(applying_flag, flag.lowered(applying_flag))
@@ -259,7 +251,6 @@ fn stage(edit memory: Memory, pages: [Page]) {
 
   memory.promise = proof_only(planned)
   for slot, each in pages {
-    invariant memory.promise == planned and memory.page_count == was.page_count
     invariant every at in 0..memory.cells.size {
       if layout.first_slot <= at < layout.first_slot + slot {
         memory.cells[at].awaits_sync(pages[at - layout.first_slot].block)
@@ -329,7 +320,6 @@ fn write_in_place(edit memory: Memory, pages: [Page]) {
   claim if succeeds { promise.awaits_sync(memory.cells, pages, pages.size) }
 
   for done, each in pages {
-    invariant memory.promise == was.promise and memory.page_count == was.page_count
     invariant promise.awaits_sync(memory.cells, pages, done)
     invariant promise.spares_the_rest(was.cells, memory.cells, pages)
 
@@ -372,8 +362,6 @@ fn read_staged(memory: Memory, seen: Snapshot, edit destroyed: List<Address>) ->
 
   var pages = List<Page>()
   for slot, checksum in checksums {
-    invariant if is_intact { pages == listed[..slot] and destroyed == old destroyed }
-
     address = layout.first_slot + slot
     if page.mend(seen.at(address)) is some(staged)
         and staged.checksum() == checksum
@@ -457,7 +445,6 @@ fn wipe_scratch(edit memory: Memory) {
   memory.promise =
     proof_only(Promise { before: was.promise.before, after: was.promise.before, staged: [] })
   blank_scratch(edit memory)
-  proof promise.nothing_changes_nothing(memory.promise.before)
 }
 
 fn blank_scratch(edit memory: Memory) {
@@ -505,9 +492,7 @@ fn raise(edit memory: Memory, address: Flag) {
 
 fn lower(edit memory: Memory, address: Flag) {
   spec was = old memory
-  claim promise.sets_flag(was, memory, address, flag.lowered(address), succeeds) by {
-    promise.data_and_scratch_are_kept(was, memory)
-  }
+  claim promise.sets_flag(was, memory, address, flag.lowered(address), succeeds)
 
   memory.write(address, flag.lowered(address))
   memory.sync()

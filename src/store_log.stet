@@ -37,7 +37,6 @@ pub fn Store.append(edit self, lines: [u8]) {
   while done < lines.size {
     invariant done <= lines.size
       and end.samples == old @state.samples + lines[..done].count(byte => byte == '\n')
-    invariant @state.samples == old @state.samples and @state.log_size == old @state.log_size
 
     var chunk = Chunk { start: end }
     done += chunk.fill(lines[done..])

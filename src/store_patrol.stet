@@ -48,7 +48,6 @@ pub fn Store.patrol(edit self) -> List<Region> {
   visits = @state.schedule.plan()
   var visited = List<Region>()
   for region in 0..region_count {
-    invariant @state.log_pages == was.log_pages
     invariant every index in 0..was.log_pages {
       if was.region_of(index) < region and plan[was.region_of(index)] {
         read_page(_, first_log_page + index) returned _

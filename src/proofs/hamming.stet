@@ -228,17 +228,12 @@ proof fn only_equal_rows_are_no_bits_apart(a: Block, b: Block, end: Int) {
   prove ((a[end - 1] ^ b[end - 1]).count_ones() == 0) == (a[end - 1] == b[end - 1]) by bits
 }
 
-proof fn row_obeys_triangle_inequality(found: u64, a: u64, b: u64) {
-  claim (a ^ b).count_ones() <= (found ^ a).count_ones() + (found ^ b).count_ones()
-}
-
 proof fn rows_obey_triangle_inequality(found: Block, a: Block, b: Block, end: Int) {
   require 0 <= end <= row_count
   claim bits_apart(a, b, end) <= bits_apart(found, a, end) + bits_apart(found, b, end)
 
   if end == 0 { return }
   rows_obey_triangle_inequality(found, a, b, end - 1)
-  row_obeys_triangle_inequality(found[end - 1], a[end - 1], b[end - 1])
 }
 
 proof fn opposite_rows_add_up(a: Block, b: Block, from: Row, to: Row, end: Int) {
@@ -256,11 +251,7 @@ spec fn struck_words(sent: Block, received: Block, end: Int) -> u64 {
   struck_words(sent, received, end - 1) | (sent[end - 1] ^ received[end - 1])
 }
 
-proof fn add_struck_words(struck: u64, sent: u64, received: u64, other: u64) {
-  claim if (struck & other) == 0 and ((sent ^ received) & other) == 0 {
-    ((struck | (sent ^ received)) & other) == 0
-  }
-
+proof fn add_struck_words(struck: u64, sent: u64, received: u64) {
   claim if (struck & (sent ^ received)) == 0 {
     (struck | (sent ^ received)).count_ones()
       == struck.count_ones() + (received ^ sent).count_ones()
@@ -274,12 +265,6 @@ proof fn later_rows_strike_other_words(sent: Block, received: Block, end: Int, l
   if end == 0 { return }
   spec last = end - 1
   later_rows_strike_other_words(sent, received, last, later)
-  add_struck_words(
-    struck_words(sent, received, last),
-    sent[last],
-    received[last],
-    sent[later] ^ received[later],
-  )
 }
 
 proof fn lone_flips_each_strike_a_word(sent: Block, received: Block, end: Int) {
@@ -290,5 +275,5 @@ proof fn lone_flips_each_strike_a_word(sent: Block, received: Block, end: Int) {
   spec last = end - 1
   lone_flips_each_strike_a_word(sent, received, last)
   later_rows_strike_other_words(sent, received, last, last)
-  add_struck_words(struck_words(sent, received, last), sent[last], received[last], 0)
+  add_struck_words(struck_words(sent, received, last), sent[last], received[last])
 }

@@ -31,15 +31,11 @@ proof fn scratch_reads_back(seen: Snapshot, cells: [Cell], pages: [Page]) {
 
   if not promise.has_staged(cells, pages) { return }
   unfold promise.has_staged(cells, pages)
-  unfold promise.is_scratch_sound(cells)
   prove every at in layout.manifest..journal_end {
     page.mend(seen.blocks[at - staging_flag]) is some(mended)
       and cells[at].status is :settled
       and mended.block == cells[at].block
       and page.mend(cells[at].block) == mended
-  } by {
-    prove promise.may_find(cells, at, seen.blocks[at - staging_flag])
-    unfold promise.is_sound(cells[at])
   }
 }
 
@@ -47,7 +43,6 @@ proof fn correction_is_real(seen: Snapshot, cells: [Cell], pages: [Page], findin
   require seen.agrees_with(cells), promise.has_staged(cells, pages), seen.is_correction(finding)
   claim seen.counts_real_flips(finding, cells)
 
-  scratch_reads_back(seen, cells, pages)
   if finding is :corrected(address, _) and page.mend(seen.at(address)) is some(mended) {
     prove identical(mended.block, cells[address].block)
   }

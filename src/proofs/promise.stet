@@ -18,26 +18,6 @@ pub proof fn data_is_kept(was: [Cell], now: [Cell], promise: Promise) {
   require spares_data(was, now)
   claim if holds(was, promise.before) { holds(now, promise.before) }
   claim if holds_the_rest(was, promise) { holds_the_rest(now, promise) }
-
-  unfold holds(was, promise.before)
-  unfold holds(now, promise.before)
-  unfold holds_the_rest(was, promise)
-  unfold holds_the_rest(now, promise)
-}
-
-proof fn scratch_is_kept(was: [Cell], now: [Cell], pages: [Page]) {
-  require spares_scratch(was, now)
-  claim if has_staged(was, pages) { has_staged(now, pages) }
-
-  if not has_staged(was, pages) { return }
-  unfold has_staged(was, pages)
-  unfold is_scratch_sound(was)
-  prove every at in layout.manifest..journal_end { now[at] == was[at] } by {
-    unfold is_sound(was[at])
-  }
-
-  unfold is_scratch_sound(now)
-  unfold has_staged(now, pages)
 }
 
 spec fn keeps_data_and_scratch(was: Memory, now: Memory) -> Bool {
@@ -52,11 +32,6 @@ spec fn keeps_data_and_scratch(was: Memory, now: Memory) -> Bool {
 pub proof fn data_and_scratch_are_kept(was: Memory, now: Memory) {
   require spares_data(was.cells, now.cells), spares_scratch(was.cells, now.cells)
   claim keeps_data_and_scratch(was, now)
-
-  data_is_kept(was.cells, now.cells, was.promise)
-  scratch_is_kept(was.cells, now.cells, was.promise.staged)
-  unfold has_staged(was.cells, was.promise.staged)
-  unfold is_scratch_sound(was.cells)
 }
 
 // What writing a flag and syncing does, whether it's finished or a reset stops it.
@@ -86,8 +61,6 @@ proof fn a_page_is_sound(cell: Cell, written: Page) {
   claim is_sound(cell) and page.mend(cell.block) == written
 
   prove hamming.has_one_flip_per_word_at_most(written.block, written.block)
-
-  unfold is_sound(cell)
 }
 
 pub proof fn slots_are_filled(was: Memory, now: [Cell], pages: [Page], manifest: Page) {
@@ -108,25 +81,11 @@ pub proof fn slots_are_filled(was: Memory, now: [Cell], pages: [Page], manifest:
   claim has_staged(now, pages)
 
   unfold has_staged(was.cells, was.promise.staged)
-  unfold is_scratch_sound(was.cells)
   a_page_is_sound(now[layout.manifest], manifest)
-  prove every at in first_slot..journal_end { is_sound(now[at]) } by {
-    if at < first_slot + pages.size {
-      a_page_is_sound(now[at], pages[at - first_slot])
-    } else {
-      unfold is_sound(was.cells[at])
-    }
-  }
-
-  unfold is_scratch_sound(now)
-  unfold has_staged(now, pages)
 }
 
 pub proof fn all_includes_the_rest(cells: [Cell], promise: Promise) {
   claim if holds(cells, promise.before) { holds_the_rest(cells, promise) }
-
-  unfold holds(cells, promise.before)
-  unfold holds_the_rest(cells, promise)
 }
 
 // The pages before `end` have been written to their places.
@@ -163,14 +122,9 @@ pub proof fn only_its_pages_change(was: Memory, now: Memory) {
   claim is_applying(now)
 
   spec pages = was.promise.staged
-  unfold has_staged(was.cells, pages)
   prove every at in staging_flag..journal_end { now.cells[at] == was.cells[at] } by {
     journal_is_not_written(pages, pages.size, at)
   }
-
-  scratch_is_kept(was.cells, now.cells, pages)
-  unfold holds_the_rest(was.cells, was.promise)
-  unfold holds_the_rest(now.cells, was.promise)
 }
 
 pub proof fn commit_is_finished(was: [Cell], now: [Cell], promise: Promise) {
@@ -182,17 +136,6 @@ pub proof fn commit_is_finished(was: [Cell], now: [Cell], promise: Promise) {
     }
 
   claim holds(now, promise.after) and promise.after.follows(promise.after, promise.staged)
-
-  unfold promise.after.follows(promise.before, promise.staged)
-  unfold promise.after.follows(promise.after, promise.staged)
-  unfold holds_the_rest(was, promise)
-  unfold holds(now, promise.after)
-}
-
-pub proof fn nothing_changes_nothing(image: Image) {
-  claim image.follows(image, [])
-
-  unfold image.follows(image, [])
 }
 
 pub proof fn scratch_is_blank(cells: [Cell]) {
@@ -201,12 +144,6 @@ pub proof fn scratch_is_blank(cells: [Cell]) {
   claim has_staged(cells, [])
 
   a_page_is_sound(cells[layout.manifest], Page.blank(layout.manifest))
-  prove every at in layout.manifest..journal_end { is_sound(cells[at]) } by {
-    a_page_is_sound(cells[at], Page.blank(at))
-  }
-
-  unfold is_scratch_sound(cells)
-  unfold has_staged(cells, [])
 }
 
 // No page outside the journal is torn, and it's safe to write the scratch area or else the applying
