@@ -5,6 +5,11 @@
   warms its region, and the warmth fades with every round.
 - The spec doesn't say what a sample is, or what a full log does. Here a sample is a line of bytes,
   and a full log refuses new samples instead of dropping old ones.
+- Can a reset garble a page, or only cut its write short? Rules 2 and 3 are built to survive both, but
+  one chain of four resets with flips between them can still beat them, if one of those garbles. The
+  first tears the applying flag, the second the manifest's first bytes, and flips take the flag past 64
+  bits. The third garbles the flag's repair, the fourth tears a log page, and a flip hits the manifest.
+  That's reported as a page beyond repair. Ruling it out would take a different journal.
 
 ## Rules that must always hold
 1. One flipped bit per code word is always corrected, including in the journal.
@@ -16,7 +21,8 @@
 7. Every page is visited within a fixed number of rounds, however bad the other regions are.
 
 ## Other rules
-- A reset is taken to damage only the pages that were being written, in any way at all.
+- A reset is taken to damage only the pages that were being written, in any way at all, apart from
+  the chain above and from turning a raised flag into a lowered one.
 - Flips in a page that a reset may have torn aren't counted, since the page is rewritten anyway.
 - In the journal's flags alone, the two causes can leave the same bits. More than 128 flips count as a
   reset, and so do flips that turn whole bytes into the other image's, if they're at an end of the

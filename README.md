@@ -47,21 +47,61 @@ and src/page.stet and src/journal.stet begin with the format and the protocol.
 
 ## What's proved
 
+**Flipped bits**
 - A page with at most one flipped bit in each code word is mended to exactly the page that was
   written, wherever the flips are. That covers the log, the state and the journal's scratch area.
+  A page's address, its payload and the chunk of samples in it read back from its bytes.
+- That many flips never change what either of the journal's flags says, and never go unnoticed.
+
+**Resets**
+- Wherever a reset or a failure of the disk stops a commit, recovery leaves all of its pages or none,
+  and changes no other page outside the journal. A commit that returned is never taken back.
+- That holds however many resets stop the recovery too, with flips in the journal between them. A
+  recovery that returns leaves no page outside the journal torn, and finds no scratch page beyond
+  correction. So a reset in a commit that rewrites a page as it was leaves that page as it was.
+- The engine writes only through the journal. An append is only acknowledged once a commit has saved
+  a state that counts each of its lines.
+
+These proofs are of the journal's real code, on the memory that src/model.stet describes. There a
+reset can leave every page that hasn't been synced in any state at all. The proofs stop at what that
+model assumes:
+- Radiation flips at most one bit in each code word of a page, until the page is next written whole.
+- A reset in the rewriting of a raised flag doesn't leave it looking lowered.
+- If a boot has seen the applying flag within 64 bits of lowered, and flips then take it past 64, a
+  reset in its next lowering cuts that write short and doesn't garble it. `--reset-after` never garbles.
+- A sync that returns has saved the writes before it, and the file was at rest when it was created.
+
+**Telling the two apart**
+- Two resets in a row that cut writes of one flag short, at any two bytes, are never read as flips. If
+  the second undoes a raising, that relies on the other flag showing a reset, which is only tested.
+- Bits that recovery reports as corrected in the scratch area were flipped, and are counted exactly. A
+  reset that left a flag raised is reported. Flips in an idle journal aren't reported as a reset,
+  unless all that they did to a flag was to turn whole bytes into the raised image's.
+
+**The patrol**
 - The schedule never lets a region miss 16 rounds in a row, and every page of the log is in a region.
+  A round that finishes has read every page of each region that it counts as visited, and has
+  committed its repairs and the schedule. None of the store's other methods moves the schedule on.
+- The flips in each log page that a round reads heat that page's own region.
 - No region gets an extra visit ahead of a hotter one that has waited as long, and a region with any
   heat is only passed over when two others get extra visits. Each error adds heat, up to a very high
   ceiling, and each round takes an eighth away.
 
+Most of these are about calls that end, and don't say that a command succeeds or never panics.
+
 ## What's only tested
 
-- That a payload reads back from a page's bytes, and that the engine mends what it reads, reports its
-  errors to the schedule, and visits what the schedule says.
-- That flips in the journal's two flags are corrected.
-- That a reset never makes a page worse, that appends are all or nothing, and that resets and
-  radiation are told apart. The tests cut each page of a commit at ten points, reset the recovery too,
-  add a flip to every word of the journal, and simulate power cuts, kills and failing disks.
-- That a lost page costs only its own samples, and that the log outlives both copies of the state.
+- That the engine recovers before it does anything else, and puts the right pages in its commits. So
+  it's only tested that an append's text reads back, and that one of several commits is undone whole.
+- That a recovery rewrites the journal's flipped pages, and that `read` and `append` save their repairs.
+- That three or more resets in a row aren't blamed on radiation.
+- That a page beyond repair heats its region, and that the saved schedule is the next boot's.
+- Damage beyond the model: a lost page costs only its own samples, a ruined journal gives no wrong
+  sample, and the log outlives both copies of the state.
+- The file beneath the model. The tests simulate power cuts, kills, failing disks and two commands at
+  once, and test/mission.sh kills the real program.
 
-Damage beyond the codes is caught by the checksum, which is checked whenever a page is decoded.
+## What's checked at run time
+
+Damage beyond the codes is caught by the checksum, which is checked whenever a page is decoded. Every
+commit checks that its pages fit in the journal and belong outside it, and that the state fits in a page.
