@@ -6,7 +6,7 @@
 - The spec doesn't say what a sample is, or what a full log does. Here a sample is a line of bytes,
   and a full log refuses new samples instead of dropping old ones.
 - Can a reset garble a page, or only cut its write short? Rules 2 and 3 are built to survive both, but
-  one chain of four resets with flips between them can still beat them, if one of those garbles. The
+  one chain of four resets with flips between them may still beat them, if one of those garbles. The
   first tears the applying flag, the second the manifest's first bytes, and flips take the flag past 64
   bits. The third garbles the flag's repair, the fourth tears a log page, and a flip hits the manifest.
   That's reported as a page beyond repair. Ruling it out would take a different journal.

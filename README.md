@@ -57,8 +57,8 @@ and src/page.stet and src/journal.stet begin with the format and the protocol.
 - Wherever a reset or a failure of the disk stops a commit, recovery leaves all of its pages or none,
   and changes no other page outside the journal. A commit that returned is never taken back.
 - That holds however many resets stop the recovery too, with flips in the journal between them. A
-  recovery that returns leaves no page outside the journal torn, and finds no scratch page beyond
-  correction. So a reset in a commit that rewrites a page as it was leaves that page as it was.
+  recovery that returns leaves no page outside the journal torn, and reports no scratch page as
+  lost. So a reset in a commit that rewrites a page as it was leaves that page as it was.
 - The engine writes only through the journal. An append is only acknowledged once a commit has saved
   a state that counts each of its lines.
 
@@ -69,7 +69,7 @@ model assumes:
 - A reset in the rewriting of a raised flag doesn't leave it looking lowered.
 - If a boot has seen the applying flag within 64 bits of lowered, and flips then take it past 64, a
   reset in its next lowering cuts that write short and doesn't garble it. `--reset-after` never garbles.
-- A sync that returns has saved the writes before it, and the file was at rest when it was created.
+- A sync that returns has saved the writes before it, and `init` writes the memory that it's given.
 
 **Telling the two apart**
 - Two resets in a row that cut writes of one flag short, at any two bytes, are never read as flips. If
@@ -81,8 +81,8 @@ model assumes:
 **The patrol**
 - The schedule never lets a region miss 16 rounds in a row, and every page of the log is in a region.
   A round that finishes has read every page of each region that it counts as visited, and has
-  committed its repairs and the schedule. None of the store's other methods moves the schedule on.
-- The flips in each log page that a round reads heat that page's own region.
+  committed its repairs and the schedule. The store's other methods count no region as visited.
+- The flips that a round corrects in a log page heat that page's own region.
 - No region gets an extra visit ahead of a hotter one that has waited as long, and a region with any
   heat is only passed over when two others get extra visits. Each error adds heat, up to a very high
   ceiling, and each round takes an eighth away.
