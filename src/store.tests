@@ -367,3 +367,15 @@ test "what a ruined journal left past the log's end is never read as a later app
   found = contents()
   expect found.text.starts_with("first\n") and not found.text.contains("old") and found.gaps != []
 }
+
+// The append repairs the page that it adds to. The ruined flag makes the next boot replay it.
+test "a replay with a slot missing never takes an acknowledged sample out of a sound page" {
+  create("probe", 32)
+  append("a\n")
+  faults.flip(first_log_page, 300)
+  append("b\n")
+
+  faults.overwrite(layout.applying_flag, random.new(1).bytes(page.size))
+  faults.destroy(layout.first_slot + each(0..4))
+  expect contents() == Contents { text: "a\nb\n" }
+}
