@@ -29,6 +29,9 @@ pub const max_pages = layout.slot_count
 pub fn commit(edit memory: Memory, pages: [Page]) {
   require pages.size <= max_pages, pages.all(each => is_writable(memory, each.address()))
 
+  // A recovery skips a destroyed slot, so it could leave the earlier of two versions of a page.
+  require Set.of(pages.map(each => each.address())).size == pages.size
+
   // Wherever a reset stops it, the memory will recover to all of these pages or none.
   spec before = (old memory).promise.before
   spec after = before.with_pages(pages)

@@ -379,3 +379,32 @@ test "a replay with a slot missing never takes an acknowledged sample out of a s
   faults.destroy(layout.first_slot + each(0..4))
   expect contents() == Contents { text: "a\nb\n" }
 }
+
+// Flips make each command repair pages as well, and garbage in a flag may start a replay.
+test "whatever then happens to the journal, a command that returned is never taken back" (
+  seed: Int,
+) {
+  set_time_limit(120s)
+  create("probe", 32)
+  var rng = random.new(seed), text = ""
+  for step in 0..4 {
+    faults.flip_word_everywhere(step, seed +% step)
+    if rng.chance(0.8) {
+      line = line_of("{step}", 2 + rng.below(1000))
+      append(line)
+      text += line
+    } else {
+      _ = patrol(1)
+    }
+
+    before = log_image()
+    for address in layout.staging_flag..layout.first_slot + 6 {
+      if rng.chance(0.4) { faults.overwrite(address, rng.bytes(page.size)) }
+    }
+
+    _ = boot()
+    expect log_image() == before
+  }
+
+  expect contents() == Contents { text }
+}
