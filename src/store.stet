@@ -207,14 +207,15 @@ fn Store.inspect(edit self, index: Size) -> Page? {
   mended.page
 }
 
-// Any commit that makes room comes first, so what the caller does to the state next is saved
-// together with this page.
+// A commit has limited room, and takes one version of each page. Any commit that makes way for this
+// page comes first, so what the caller does to the state next is saved together with it.
 fn Store.queue(edit self, take written: Page) {
   claim if succeeds {
     @queued.has(written) and every each in old @queued { @is_queued_or_written(each) }
   }
 
-  if @queued.size == max_queued { @commit() }
+  is_repeat = @queued.any(each => each.address() == written.address())
+  if is_repeat or @queued.size == max_queued { @commit() }
   @queued.push(written)
 }
 

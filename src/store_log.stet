@@ -24,12 +24,11 @@ pub fn Store.append(edit self, lines: [u8]) {
 
   if lines.is_empty() { return }
   var (first_index, first) = @open_chunk()
+  @save_findings()
+
   start = first_index * chunk_capacity + first.text.size
   free_bytes = @state.capacity() - start
-  if lines.size > free_bytes {
-    @save_findings()
-    fail LogFull { needed_bytes: lines.size, free_bytes }
-  }
+  if lines.size > free_bytes { fail LogFull { needed_bytes: lines.size, free_bytes } }
 
   @erase_leftovers(start + lines.size)
 
