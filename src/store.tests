@@ -408,3 +408,16 @@ test "whatever then happens to the journal, a command that returned is never tak
 
   expect contents() == Contents { text }
 }
+
+// The unfinished append has put its last four pages in their places when the reset comes.
+test "text that a ruined journal left behind never hides a later append, once the state is lost" {
+  create("probe", 32)
+  append("first\n")
+  expect append(line_of("x", 500).repeat(8), reset_after: 15 * page.size) fails memory.Reset {}
+  faults.destroy(layout.manifest)
+  append("a\n".repeat(100))
+
+  destroy_state()
+  append("precious\n")
+  expect contents() == Contents { text: "first\n" + "a\n".repeat(100) + "precious\n" }
+}
