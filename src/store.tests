@@ -421,3 +421,35 @@ test "text that a ruined journal left behind never hides a later append, once th
   append("precious\n")
   expect contents() == Contents { text: "first\n" + "a\n".repeat(100) + "precious\n" }
 }
+
+// Runs a command that a reset may stop at any write, and then ruins a page that its recovery needs.
+fn ruin_journal_in(
+  edit rng: random.Rng,
+  command: fn(Size?) fails memory.Reset | io.Error | memory.WrongSize | NotAStore | LogFull,
+) {
+  (before, earlier) = (faults.image(), Disk.write_at.calls.size)
+  command(none)
+  writes = Disk.write_at.calls.size - earlier
+  faults.overwrite(0, before)
+
+  _ = finishes(() => command(rng.below(writes + 1) * page.size))
+  faults.destroy(if rng.chance(0.5) { layout.manifest } else { layout.first_slot + rng.below(8) })
+}
+
+// The append may take three commits, and so may the boot that undoes it.
+test "once an append has returned, the log's pages alone tell where it ends" (seed: Int) {
+  set_time_limit(120s)
+  create("probe", 140)
+  var rng = random.new(seed)
+  append("first\n")
+  long = line_of("x", 500).repeat(1 + rng.below(240))
+  ruin_journal_in(edit rng, reset_after => append(long, reset_after))
+  if rng.chance(0.5) {
+    ruin_journal_in(edit rng, reset_after => { _ = patrol(0, reset_after) })
+  }
+
+  append("a\n".repeat(1 + rng.below(1000)))
+  expected = contents()
+  destroy_state()
+  expect contents() == expected
+}
