@@ -38,7 +38,7 @@
 - `status` counts the log pages that were beyond repair at each region's last visit.
 - If a scratch page is destroyed while a recovery needs it, that's reported, and the rest of the write
   is finished. The page that it was meant for stays as the reset left it, so its samples may be lost.
-  Text that this leaves past the log's end is erased by the append that reaches it.
+  Text that this leaves past the log's end is erased by the next append.
 - If both copies of the state are destroyed, the log's end is found from its pages, and the totals
   start again from zero.
 - A long append that's undone at the next boot counts as an abandoned write.

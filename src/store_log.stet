@@ -30,7 +30,7 @@ pub fn Store.append(edit self, lines: [u8]) {
   free_bytes = @state.capacity() - start
   if lines.size > free_bytes { fail LogFull { needed_bytes: lines.size, free_bytes } }
 
-  @erase_leftovers(start + lines.size)
+  @erase_leftovers((start + lines.size).ceil_div(chunk_capacity))
 
   var done = first.fill(lines), end = first.end(), index = first_index + 1
   while done < lines.size {
@@ -78,15 +78,15 @@ fn Store.open_chunk(edit self) -> (Size, Chunk) {
   (@state.used_pages(), Chunk { start: end })
 }
 
-// If the journal was ever destroyed in mid-commit, text may have been left past the log's end. It
-// has to go before the end moves over it, or it would be read as samples if that commit lost a page
-// too.
-fn Store.erase_leftovers(edit self, new_size: Size) {
+// Erases any text past the log's end, which could be read as samples if the state or a later
+// commit's page were lost. It looks at the pages before `end`, and at one commit's worth more,
+// since a journal that's destroyed in mid-commit leaves pages that the state knows nothing of.
+fn Store.erase_leftovers(edit self, end: Size) {
   claim @state == old @state
   claim before Store.queue(store, _) { store.state == old @state }
 
   var has_erased = false
-  for index in @state.log_size / chunk_capacity..new_size.ceil_div(chunk_capacity) {
+  for index in @state.log_size / chunk_capacity..min(end + journal.max_pages, @state.log_pages) {
     address = first_log_page + index
     mended = read_page(@memory, address) else continue
     var chunk = Chunk.from_payload(mended.page.payload()) else continue
@@ -119,7 +119,8 @@ fn Store.undo_unfinished_append(edit self) {
   used = @state.used_pages()
   if @state.written_pages <= used { return }
 
-  for index in used..@state.written_pages { @queue(Page.blank(first_log_page + index)) }
+  // This is a commit of its own, so that it's done again if a destroyed journal spoils it.
+  @erase_leftovers(@state.written_pages)
   @state.written_pages = used
   @note(:undone)
 }
