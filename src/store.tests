@@ -453,3 +453,10 @@ test "once an append has returned, the log's pages alone tell where it ends" (se
   destroy_state()
   expect contents() == expected
 }
+
+test "the log is still read when every page before it is beyond repair" {
+  create("probe", 32)
+  append("a\nb\n")
+  for address in 0..first_log_page { faults.destroy(address) }
+  expect contents() == Contents { text: "a\nb\n" }
+}
