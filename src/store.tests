@@ -460,3 +460,24 @@ test "the log is still read when every page before it is beyond repair" {
   for address in 0..first_log_page { faults.destroy(address) }
   expect contents() == Contents { text: "a\nb\n" }
 }
+
+// Each sample fills a page. The patrol leaves no copy of one in the journal.
+test "however many pages are ruined, every sample whose page survives is read" (seed: Int) {
+  create("probe", 32)
+  lines = List.filled_by(10, at => line_of("{at}", chunk_capacity))
+  append(lines.join(""))
+  _ = patrol(1)
+
+  var rng = random.new(seed), bytes = faults.image(), survivors = ""
+  (share, spared) = ([0.1, 0.5, 0.9, 1.0][rng.below(4)], first_log_page + rng.below(lines.size))
+  for address in 0..first_log_page + 32 {
+    if address != spared and rng.chance(share) {
+      bytes[address * page.size..][..page.size].copy_from(rng.bytes(page.size))
+    } else if lines.get(address - first_log_page) is some(line) {
+      survivors += line
+    }
+  }
+
+  faults.overwrite(0, bytes)
+  expect contents().text == survivors
+}
