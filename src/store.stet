@@ -64,9 +64,9 @@ pub fn open(folder: Path, reset_after: Size? = none) -> Store {
 // Returns what has been found, and dealt with durably, since the last call.
 pub fn Store.take_findings(edit self) -> List<Finding> { replace(edit @saved, []) }
 
-// No one page can be trusted to survive, so any page before the log will do as a signature.
+// No one page can be trusted to survive, so any page will do as a signature.
 fn has_own_page(opened: Memory) -> Bool {
-  for address in 0..first_log_page {
+  for address in 0..opened.page_count {
     if page.mend(opened.read(address)) is not none { return true }
   }
 
