@@ -481,3 +481,23 @@ test "however many pages are ruined, every sample whose page survives is read" (
   faults.overwrite(0, bytes)
   expect contents().text == survivors
 }
+
+test "a page that a read finds beyond repair brings the patrol to its region" {
+  create("probe", 64)
+  append(line_of("a", 50 * chunk_capacity))
+  faults.destroy(first_log_page + 41)
+  _ = contents()
+
+  var store = open("probe")
+  expect store.patrol() == [0, 1, 20]
+}
+
+test "flips that an append finds in free pages are reported, and bring the patrol too" {
+  create("probe", 64)
+  faults.flip(first_log_page + 41, 0)
+
+  var store = open("probe")
+  store.append(line_of("a", 50 * chunk_capacity))
+  expect store.take_findings() == [:corrected(first_log_page + 41, 1)]
+  expect store.patrol() == [0, 1, 20]
+}
