@@ -501,3 +501,40 @@ test "flips that an append finds in free pages are reported, and bring the patro
   expect store.take_findings() == [:corrected(first_log_page + 41, 1)]
   expect store.patrol() == [0, 1, 20]
 }
+
+// The log ends in page 41, which shares region 13 with pages 39 and 40. The first of those may be
+// an old loss. A read goes up to the log's end, and an append starts from there.
+test "damage in any page that a command reads is reported, and heats its region just once" {
+  set_time_limit(120s)
+  create("probe", 96)
+  append(line_of("a", 41 * chunk_capacity + 5))
+  old_losses: u32 = each(0, 1)
+  if old_losses == 1 { faults.destroy(first_log_page + 39) }
+  _ = patrol(16)
+
+  (is_append, index) = each((false, 40), (false, 41), (true, 41), (true, 42), (true, 80))
+  (address, is_ruined) = (first_log_page + index, each(false, true))
+  if is_ruined { faults.destroy(address) } else { faults.flip(address, 7) }
+
+  var store = open("probe")
+  region = store.state.region_of(index)
+  var heat = store.state.schedule.heat[region]
+  if is_append {
+    store.append("b\n".repeat(500))
+  } else {
+    _ = store.read((_, _) => {})
+  }
+
+  is_lost = is_ruined and index <= 41
+  ruin: Finding = if is_lost { :lost(address) } else { :rebuilt(address) }
+  finding: Finding = if is_ruined { ruin } else { :corrected(address, 1) }
+  expect store.take_findings().count(found => found == finding) == 1
+  expect store.state.lost_pages[13] == if is_lost { old_losses + 1 } else { old_losses }
+
+  heat += 256 * if is_ruined { errors_per_ruined_page } else { 1 }
+  for _ in 0..16 {
+    expect store.state.schedule.heat[region] == heat
+    _ = store.patrol()
+    heat = heat * 7 / 8
+  }
+}
