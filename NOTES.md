@@ -29,13 +29,14 @@
   flag or a reset has happened too. A write torn within about 30 bytes of either end counts as flips
   if radiation then hits it too.
 - A reset during a boot's recovery can leave what that boot had found out of the totals.
-- `read` and `append` repair the log pages that they read, and those errors heat the region too.
+- `read` and `append` repair the log pages that they read, and those errors heat the region too. An
+  append reads the pages that it fills and the next 59. Both check the whole region of a lost page.
 - Every boot and every round checks the state and the journal, which belong to no region.
 - A page that's too damaged to correct is "rebuilt" if nothing is lost by that: a free page, an idle
   scratch page, or one copy of the state. Any other is "beyond repair".
 - A log page beyond repair is never overwritten. Appends go on in the next page, and the lost samples
   keep their numbers. It heats its region once, as much as 64 flips.
-- `status` counts the log pages that were beyond repair at each region's last visit.
+- `status` counts the log pages that were beyond repair when each region was last checked whole.
 - If a scratch page is destroyed while a recovery needs it, that's reported, and the rest of the write
   is finished. The page that it was meant for stays as the reset left it, so its samples may be lost.
   Text that this leaves past the log's end is erased by the next append.

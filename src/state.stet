@@ -21,7 +21,7 @@ pub data State {
 
   schedule: Schedule = Schedule.new(),
 
-  // How many pages of each region were beyond repair at its last visit.
+  // How many pages of each region were beyond repair when it was last checked whole.
   lost_pages: [u32; region_count] = [0; region_count],
 
   totals: Totals = Totals {},

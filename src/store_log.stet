@@ -55,11 +55,19 @@ pub fn Store.append(edit self, lines: [u8]) {
 // Passes every sample that survives to `deliver`, in order and with its number, and returns the
 // others. It repairs the pages that it reads.
 pub fn Store.read<E>(edit self, deliver: fn(Int, [u8]) fails E) -> List<Gap> {
-  var assembler = Assembler.new()
+  var assembler = Assembler.new(), regions_with_losses = Set<Region>()
   for index in 0..@state.used_pages() {
-    if @read_chunk(index) is some(chunk) { assembler.add(chunk, deliver) }
+    sound = @inspect(index) else {
+      regions_with_losses.add(@state.region_of(index))
+      continue
+    }
+
+    if @chunk_in(sound, index) is some(chunk) { assembler.add(chunk, deliver) }
   }
 
+  // The repairs are saved first, or the visits would count their flips again.
+  @save_findings()
+  for region in regions_with_losses { @visit(region) }
   @save_findings()
   assembler.finish(@state.samples)
 }
@@ -74,7 +82,14 @@ fn Store.open_chunk(edit self) -> (Size, Chunk) {
 
   (index, used) = (@state.log_size / chunk_capacity, @state.log_size % chunk_capacity)
   end = Position { samples: @state.samples }
-  if used > 0 and @read_chunk(index) is some(last) and last.end() == end { return (index, last) }
+  if used > 0 {
+    if @inspect(index) is some(sound) {
+      if @chunk_in(sound, index) is some(last) and last.end() == end { return (index, last) }
+    } else {
+      @visit(@state.region_of(index))
+    }
+  }
+
   (@state.used_pages(), Chunk { start: end })
 }
 
@@ -82,33 +97,32 @@ fn Store.open_chunk(edit self) -> (Size, Chunk) {
 // commit's page were lost. It looks at the pages before `end`, and at one commit's worth more,
 // since a journal that's destroyed in mid-commit leaves pages that the state knows nothing of.
 fn Store.erase_leftovers(edit self, end: Size) {
-  claim @state == old @state
-  claim before Store.queue(store, _) { store.state == old @state }
+  claim @state.samples == old @state.samples and @state.log_size == old @state.log_size
+  claim before Store.queue(store, _) {
+    store.state.samples == old @state.samples and store.state.log_size == old @state.log_size
+  }
 
-  var has_erased = false
   for index in @state.log_size / chunk_capacity..min(end + journal.max_pages, @state.log_pages) {
     address = first_log_page + index
-    mended = read_page(@memory, address) else continue
-    var chunk = Chunk.from_payload(mended.page.payload()) else continue
+    sound = @inspect(index) else {
+      if index >= @state.used_pages() { @rebuild_free_page(index) }
+      continue
+    }
+
+    var chunk = Chunk.from_payload(sound.payload()) else continue
     kept = max(@state.log_size - index * chunk_capacity, 0)
     if chunk.text.size <= kept { continue }
 
     chunk.text.truncate(kept)
     @queue(if kept == 0 { Page.blank(address) } else { Page.new(address, chunk.to_payload()) })
-    has_erased = true
   }
 
-  if has_erased { @commit() }
+  if not @queued.is_empty() { @commit() }
 }
 
 // The state has the last word on where the log ends. A page can only hold more than that if the
 // journal was destroyed in mid-commit.
-fn Store.read_chunk(edit self, index: Size) -> Chunk? {
-  sound = @inspect(index) else {
-    @note(:lost(first_log_page + index))
-    return none
-  }
-
+fn Store.chunk_in(self, sound: Page, index: Size) -> Chunk? {
   var chunk = try Chunk.from_payload(sound.payload())
   chunk.text.truncate(@state.log_size - index * chunk_capacity)
   chunk

@@ -77,6 +77,8 @@ pub fn Store.patrol(edit self) -> List<Region> {
   visited
 }
 
+// Repairs the region's pages, and reports those that are lost. Only their count tells a new loss
+// from an old one, so `read` and `append` come here too when they meet one.
 fn Store.visit(edit self, region: Region) {
   spec was = old @state
   claim if succeeds {
@@ -114,21 +116,26 @@ fn Store.visit(edit self, region: Region) {
 
     if @inspect(index) is not none { continue }
 
-    address = first_log_page + index
-    if index < @state.used_pages() {
-      @note(:lost(address))
-      lost += 1
-
-      // An old loss isn't a recent error, and mustn't keep its region hot forever.
-      if lost <= @state.lost_pages[region] { continue }
-      @state.lost_pages[region] = lost
-    } else {
-      @queue(Page.blank(address))
-      @note(:rebuilt(address))
+    if index >= @state.used_pages() {
+      @rebuild_free_page(index)
+      continue
     }
 
+    @note(:lost(first_log_page + index))
+    lost += 1
+
+    // An old loss isn't a recent error, and mustn't keep its region hot forever.
+    if lost <= @state.lost_pages[region] { continue }
+    @state.lost_pages[region] = lost
     @state.note_errors(index, errors_per_ruined_page)
   }
 
   @state.lost_pages[region] = lost
+}
+
+fn Store.rebuild_free_page(edit self, index: Size) {
+  address = first_log_page + index
+  @queue(Page.blank(address))
+  @note(:rebuilt(address))
+  @state.note_errors(index, errors_per_ruined_page)
 }
