@@ -281,3 +281,10 @@ test "a power cut in the repair of a lowered flag never applies a torn scratch a
     expect are_all_resets(boot()) and holds(1)
   }
 }
+
+test "a reset that tears a flag is still reported as one after a flip in that flag" {
+  set_up()
+  expect commit_version(2, reset_after: page.size + 25) fails memory.Reset {}
+  faults.flip(staging_flag, 4000)
+  expect boot() == [:abandoned]
+}
