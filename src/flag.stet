@@ -156,3 +156,25 @@ pub proof fn two_tears_are_not_flips(
     or bytes[page.size - 1] == up[page.size - 1]
     or found == lowered(address)
 }
+
+// Nor is radiation blamed for more than it did to a flag that a reset had torn, unless it could
+// have left the very same bits by itself.
+pub proof fn struck_tear_is_not_flips(
+  address: Flag,
+  was_up: Bool,
+  cut: Size,
+  torn: Block,
+  found: Block,
+  is_after_reset: Bool,
+) {
+  require cut <= page.size
+
+  spec whole = page.to_bytes(image_of(address, was_up))
+
+  require page.to_bytes(torn) == cut_short(image_of(address, not was_up), whole, cut)
+  require hamming.has_one_flip_per_word_at_most(torn, found)
+
+  claim read(address, found, is_after_reset).flips() <= hamming.distance(found, torn)
+    or hamming.has_one_flip_per_word_at_most(lowered(address), found)
+    or hamming.has_one_flip_per_word_at_most(raised(address), found)
+}
