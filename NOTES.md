@@ -26,8 +26,8 @@
 - Flips in a page that a reset may have torn aren't counted, since the page is rewritten anyway.
 - In the journal's flags alone, the two causes can leave the same bits. More than 128 flips count as a
   reset, and so do flips that turn whole bytes into the other image's, if they're at an end of the
-  flag or a reset has happened too. A write torn within about 30 bytes of either end counts as flips
-  if radiation then hits it too.
+  flag or a reset has happened too. A write torn within 16 bytes of its start, or 8 of its end, can
+  count as flips if radiation then hits it too.
 - A reset during a boot's recovery can leave what that boot had found out of the totals.
 - `read` and `append` repair the log pages that they read, and those errors heat the region too. An
   append reads the pages that it fills and the next 59. Both check the whole region of a lost page.

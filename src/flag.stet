@@ -73,11 +73,13 @@ pub fn read(address: Flag, found: Block, is_after_reset: Bool = false) -> Readin
 
   from_lowered = hamming.distance(found, down)
   if from_lowered <= max_flips {
-    return if is_cut_short { :barely_lowered } else { :lowered(from_lowered) }
+    is_torn = is_cut_short or looks_torn_and_struck(found, down, up)
+    return if is_torn { :barely_lowered } else { :lowered(from_lowered) }
   }
 
   from_raised = hamming.distance(found, up)
-  if from_raised <= max_flips and not is_cut_short { :raised(from_raised) } else { :torn }
+  is_torn = from_raised > max_flips or is_cut_short or looks_torn_and_struck(found, up, down)
+  if is_torn { :torn } else { :raised(from_raised) }
 }
 
 // Would this still read as lowered after a flip in every word? A flag that was lowered whole would.
@@ -111,6 +113,41 @@ fn looks_cut_short(found: Block, down: Block, up: Block, is_after_reset: Bool) -
 
   last = page.size - 1
   is_after_reset or bytes[0] == up_bytes[0] or bytes[last] == up_bytes[last]
+}
+
+// Flips spoil that shape. But if one in each word can't account for the damage to the `near` image,
+// and fewer can once a write is cut short, there was a reset too.
+fn looks_torn_and_struck(found: Block, near: Block, far: Block) -> Bool {
+  claim if not hamming.has_one_flip_per_word_at_most(near, found) and not result {
+    every cut in 0..=page.size {
+      not explains_better(spliced(near, far, cut), near, found)
+        and not explains_better(spliced(far, near, cut), near, found)
+    }
+  }
+
+  if not hamming.has_double_flip(near, found) { return false }
+
+  for cut in 0..=page.size {
+    if explains_better(spliced(near, far, cut), near, found) { return true }
+    if explains_better(spliced(far, near, cut), near, found) { return true }
+  }
+
+  false
+}
+
+fn explains_better(torn: Block, whole: Block, found: Block) -> Bool {
+  hamming.distance(found, torn) < hamming.distance(found, whole)
+    and not hamming.has_double_flip(torn, found)
+}
+
+fn spliced(head: Block, tail: Block, cut: Size) -> Block {
+  require cut <= page.size
+
+  claim page.to_bytes(result) == cut_short(head, page.to_bytes(tail), cut)
+
+  var bytes = page.to_bytes(tail)
+  bytes[..cut].copy_from(page.to_bytes(head)[..cut])
+  page.from_bytes(bytes)
 }
 
 // What a write of `image` leaves if a reset stops it after `cut` bytes.
@@ -177,4 +214,9 @@ pub proof fn struck_tear_is_not_flips(
   claim read(address, found, is_after_reset).flips() <= hamming.distance(found, torn)
     or hamming.has_one_flip_per_word_at_most(lowered(address), found)
     or hamming.has_one_flip_per_word_at_most(raised(address), found)
+
+  page.bytes_tell_blocks_apart(
+    torn,
+    spliced(image_of(address, not was_up), image_of(address, was_up), cut),
+  )
 }

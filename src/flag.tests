@@ -57,3 +57,14 @@ test "garbage and erased memory count as raised" (seed: Int) {
     expect read(applying_flag, page.from_bytes(bytes)).is_raised()
   }
 }
+
+test "a shower that hits some word twice is still radiation, and is counted" (seed: Int) {
+  var rng = random.new(seed)
+  address = flags[rng.below(2)]
+  var down = lowered(address)
+  for _ in 0..2 + rng.below(100) {
+    down[rng.below(hamming.row_count)] ^= u64(1) << rng.below(64)
+  }
+
+  expect read(address, down) == :lowered(hamming.distance(down, lowered(address)))
+}

@@ -56,6 +56,33 @@ pub spec fn has_one_flip_per_word_at_most(sent: Block, received: Block) -> Bool 
   }
 }
 
+// Does some code word differ in more than one bit?
+pub fn has_double_flip(sent: Block, received: Block) -> Bool {
+  claim never panics
+  claim result == not has_one_flip_per_word_at_most(sent, received)
+
+  var struck = u64(0)
+  for row in 0..row_count {
+    invariant struck == struck_words(sent, received, row)
+    invariant every a in 0..row { ((sent[a] ^ received[a]) & ~struck) == 0 }
+    invariant every a in 0..row {
+      every b in 0..row {
+        if a != b { ((sent[a] ^ received[a]) & (sent[b] ^ received[b])) == 0 }
+      }
+    }
+
+    proof if has_one_flip_per_word_at_most(sent, received) {
+      later_rows_strike_other_words(sent, received, row, row)
+    }
+
+    flips = sent[row] ^ received[row]
+    if (struck & flips) != 0 { return true }
+    struck |= flips
+  }
+
+  false
+}
+
 // For each check, a mask of the words that fail it.
 type Syndrome = [u64; check_count]
 
