@@ -40,6 +40,10 @@ strike the journal between a reset and its recovery. `--help` lists the options.
 | 2 | A wrong command line, a file that isn't a store, or a failure of the disk |
 | 3 | The log is full, and nothing was appended |
 | 4 | The simulated reset happened |
+| 101 | Standard output couldn't be written, or there's a bug |
+
+An `append` that ends with 2, 4 or 101 may still have stored its samples. The count that `status`
+prints tells whether it did, and the messages about resets don't.
 
 A store is a folder with one file, `memory`. Pages 0 and 63 are copies of the state, 1 and 2 are the
 journal's flags, 3 to 62 are its scratch area, and the log starts at 64. src/store.stet is the engine,
@@ -72,11 +76,13 @@ model assumes:
 - A sync that returns has saved the writes before it, and `init` writes the memory that it's given.
 
 **Telling the two apart**
-- Two resets in a row that cut writes of one flag short, at any two bytes, are never read as flips. If
+- With no radiation, two resets in a row that cut writes of one flag short are never read as flips. If
   the second undoes a raising, that relies on the other flag showing a reset, which is only tested.
-- Bits that recovery reports as corrected in the scratch area were flipped, and are counted exactly. A
-  reset that left a flag raised is reported. Flips in an idle journal aren't reported as a reset,
-  unless all that they did to a flag was to turn whole bytes into the raised image's.
+- If one reset cuts a flag's write short and radiation then hits it, no more bits are counted than
+  were flipped, unless one flip per code word could have left the very same bits by itself.
+- Bits that recovery reports as corrected in the scratch area were flipped, and are counted exactly.
+- A recovery that finishes finds any reset that left a flag raised. It doesn't take flips in an idle
+  journal for one, unless all that they did to a flag was to turn whole bytes into the raised image's.
 
 **The patrol**
 - The schedule never lets a region miss 16 rounds in a row, and every page of the log is in a region.
@@ -94,14 +100,18 @@ Most of these are about calls that end, and don't say that a command succeeds or
 - That the engine recovers before it does anything else, and puts the right pages in its commits. So
   it's only tested that an append's text reads back, and that one of several commits is undone whole.
 - That a recovery rewrites the journal's flipped pages, and that `read` and `append` save their repairs.
+- That what's found is printed and added to the totals. A reset in the same boot can prevent both.
 - That three or more resets in a row aren't blamed on radiation.
-- That a page beyond repair heats its region, and that the saved schedule is the next boot's.
+- That a page beyond repair heats its region, that the damage which `read` and `append` meet does too,
+  and that the saved schedule is the next boot's.
 - Damage beyond the model: a lost page costs only its own samples, a ruined journal gives no wrong
-  sample, and the log outlives both copies of the state.
+  sample and takes back no finished write, and the log outlives every page before it. NOTES.md says
+  what can go wrong once both copies of the state are lost.
 - The file beneath the model. The tests simulate power cuts, kills, failing disks and two commands at
   once, and test/mission.sh kills the real program.
 
 ## What's checked at run time
 
 Damage beyond the codes is caught by the checksum, which is checked whenever a page is decoded. Every
-commit checks that its pages fit in the journal and belong outside it, and that the state fits in a page.
+commit checks that its pages fit in the journal, belong outside it and have different addresses, and
+that the state fits in a page.
