@@ -1,28 +1,7 @@
 # Notes
 
 ## Open questions
-- "Regions with more recent errors" can mean more errors or newer ones. Both count here: each error
-  warms its region, and the warmth fades with every round.
-- The spec doesn't say what a sample is, or what a full log does. Here a sample is a line of bytes,
-  and a full log refuses new samples instead of dropping old ones.
-- Can a reset garble a page, or only cut its write short? Rules 2 and 3 are built to survive both, but
-  one chain of four resets with flips between them does beat them, if one of those garbles. The
-  first tears the applying flag, the second the manifest's first bytes, and flips take the flag past 64
-  bits. The third garbles the flag's repair, the fourth tears a log page, and a flip hits the manifest.
-  That page's acknowledged samples are reported as lost. Ruling it out would take a different journal.
-- Should the journal keep its manifest twice? If a reset tears the log's last page, and two flips hit
-  one word of the manifest before the next boot, the samples already in that page are lost.
-- Do rules 3 and 4 have to hold once both copies of the state are destroyed? The pages alone can't
-  tell everything, so that would take a new format. Today the log keeps all the text that's found:
-  - Part of an append that was never acknowledged comes back, if nothing has erased it yet. Stopping
-    at the first short page would prevent that, but could silently drop acknowledged samples.
-  - If the log's last pages are lost too, they count as one lost sample, however many they held, and
-    later appends reuse the other numbers.
-- Does every reset have to be reported? A second one, early in the next boot, can erase the news of
-  the first, so that a recovered append shows only as an abandoned write. Keeping it would take a
-  record in the journal.
-- Should a memory file that has been cut short still be read? It's refused, in case it's a bad copy.
-  Padding it with zeros to its old size makes the remaining samples readable.
+None. The owner has settled the earlier ones, which are now among the rules and limits below.
 
 ## Rules that must always hold
 1. One flipped bit per code word is always corrected, including in the journal.
@@ -32,33 +11,84 @@
 5. A write that a reset interrupted isn't blamed on radiation, nor radiation on a reset.
 6. Regions with more recent errors are patrolled sooner.
 7. Every page is visited within a fixed number of rounds, however bad the other regions are.
+8. A sample that I haven't released is never overwritten, dropped or renumbered, however often the log
+   wraps and wherever resets fall. Old text in a reused page is never read as a newer sample.
+9. A release happens whole or not at all, and one that was acknowledged survives any reset.
+
+Rules 1 to 7 hold on a log that has wrapped, too.
 
 ## Other rules
+
+### Samples and room
+- A sample is a line of bytes. A last line with no newline is one, and so is an empty line. `append`
+  holds its input in memory.
+- `release STORE N` gives up samples 1 to N, lost ones included, even on a full log. An N that's
+  already released, or 0, succeeds. An N past the newest sample releases nothing, and exits with 2.
+- Numbers are never reused. `append`'s "in all" and `status`'s `samples` count released samples too.
+- A page is free once no kept sample touches it. Appends go on from the log's last page into its
+  first, and a sample may span that join. Once nothing is kept, the next append starts a new page.
+- `bytes used` counts from the start of the oldest page that isn't free to the log's end, and is 0 when
+  nothing is kept. An append that's no larger than the rest fits, except that the remainder of a lost
+  last page is skipped. Any other is refused whole.
+- `read` prints the kept samples from `--from` to `--to`, both included. It names the released ones in
+  that range on standard error, which isn't a failure. Only lost samples that are kept and in the
+  range are reported, and give exit code 1.
+- Reading or releasing a few samples doesn't read the whole log.
+- Stores from before `release` existed open, and can be released from.
+
+### Damage
+- Both more errors and newer ones count: each error warms its region, and the warmth fades with every
+  round. Regions stay where they are as the log wraps, and free pages are patrolled too.
 - A reset is taken to damage only the pages that were being written, in any way at all, apart from
-  the chain above and from turning a raised flag into a lowered one.
+  the chain under Limits and from turning a raised flag into a lowered one.
 - Flips in a page that a reset may have torn aren't counted, since the page is rewritten anyway.
 - In the journal's flags alone, the two causes can leave the same bits. More than 128 flips count as a
   reset, and so do flips that turn whole bytes into the other image's, if they're at an end of the
   flag or a reset has happened too. A write torn within 16 bytes of its start, or 8 of its end, can
   count as flips if radiation then hits it too.
 - A reset during a boot's recovery can leave what that boot had found unreported and uncounted.
-- `read` and `append` repair the log pages that they read, and those errors heat the region too. An
-  append reads the pages that it fills and the next 59. Both check the whole region of a lost page.
+- `read`, `release` and `append` repair the log pages that they read, and those errors heat the region
+  too. The first two find a sample by bisection, so they may report pages far from it. An append reads
+  the pages that it fills and the next 59 free ones. All three check the whole region of a lost page.
 - Every boot and every round checks the state and the journal, which belong to no region.
 - A page that's too damaged to correct is "rebuilt" if nothing is lost by that: a free page, an idle
   scratch page, or one copy of the state. Any other is "beyond repair".
-- A log page beyond repair is never overwritten. Appends go on in the next page, and the lost samples
-  keep their numbers. It heats its region once, as much as 64 flips.
+- A log page beyond repair isn't overwritten until it's free. Appends go on in the next page, and the
+  lost samples keep their numbers. It heats its region once, as much as 64 flips.
+- Such a page is free once every sample that it may have held is released, going by the sound pages on
+  either side. It's then rebuilt like any free page, which heats the region by as much again. A new
+  loss that the same visit finds in that region is reported and counted, but adds no more heat.
 - `status` counts the log pages that were beyond repair when each region was last checked whole.
 - If a scratch page is destroyed while a recovery needs it, that's reported, and the rest of the write
   is finished. The page that it was meant for stays as the reset left it, so its samples may be lost.
-  If that was the state's first copy, the append may be dropped, though it's reported as recovered.
-  Text that this leaves past the log's end is erased by the next append.
-- If both copies of the state are destroyed, the log's end is found from its pages, and the totals
-  start again from zero.
+  If that was the state's first copy, the append or release may be dropped, though it's reported as
+  recovered. Text that this leaves past the log's end is erased by the next append.
+- If both copies of the state are destroyed, the log's two ends are found from its pages, wherever it
+  has wrapped, and the totals start again from zero. Released samples may then count as kept again.
 - A long append that's undone at the next boot counts as an abandoned write, on top of the commit
   that the reset interrupted.
-- A last line with no newline is a sample, and so is an empty line. `append` holds its input in memory.
+
+### Commands
 - `patrol` prints its findings on standard output, and the other commands on standard error.
 - Commands on one store take turns, so each waits for the one before.
 - `--reset-after` has no effect on `init`, `flip` or `irradiate`.
+
+### Limits
+- **The garbled flag.** One chain of four resets with flips between them beats rules 2 and 3, if one of
+  them garbles a page instead of cutting its write short. The first tears the applying flag, the second
+  the manifest's first bytes, and flips take the flag past 64 bits. The third garbles the flag's repair,
+  the fourth tears a log page, and a flip hits the manifest. That page's acknowledged samples are
+  reported as lost.
+- **The single manifest.** If a reset tears the log's last page, and two flips hit one word of the
+  manifest before the next boot, the samples already in that page are lost.
+- **A destroyed state.** Once both copies are gone, the pages alone can't tell everything:
+  - Part of an append that was never acknowledged comes back, if nothing has erased it yet.
+  - If the log's last pages are lost too, they count as one lost sample, however many they held, and
+    later appends reuse the other numbers.
+  - Lost pages between the newest text and the oldest could belong to either end. The samples before
+    the oldest text are then reported as lost, even if they were released. If the newest page is full,
+    one more lost sample is counted after it, even if there never was one.
+- **The unreported reset.** A second reset, early in the next boot, can erase the news of the first, so
+  that a recovered append or release shows only as an abandoned write.
+- **A shortened file.** A memory file that has been cut short is refused, in case it's a bad copy.
+  Padding it with zeros to its old size makes the remaining samples readable.
