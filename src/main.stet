@@ -47,9 +47,13 @@ data Init {
   pages: LogPages = 1024,  // pages for the log, of 1 KiB each
 }
 
+type SampleNumber = Int where it >= 1
+
 data Read {
-  numbered: Bool,  // put each sample's number and a tab before it
-}
+  numbered: Bool,          // put each sample's number and a tab before it
+  from: SampleNumber = 1,  // the first sample to print
+  to: Int?,                // the last sample to print, if not the newest
+} where (to else from) >= from, "--to is before --from"
 
 data Patrol {
   rounds: Size = schedule.sweep_rounds,  // how many rounds to run. Any 16 in a row visit every page
@@ -68,7 +72,10 @@ Options is cli.Cli { reset_after as "--reset-after BYTES", command as "COMMAND" 
 Init is cli.Cli
 Irradiate is cli.Cli
 Patrol is cli.Cli
-Read is cli.Cli { numbered as "-n --numbered" }
+
+Read is cli.Cli {
+  numbered as "-n --numbered", from as "--from A", to as "--to B"
+}
 
 table Exit      | code: u8 {
   ok            | 0
@@ -115,7 +122,7 @@ fn run(options: Options) -> Exit {
       :ok
     }
     :append(folder) => append(folder.path(), reset_after)
-    :read(folder, read) => print_samples(folder.path(), reset_after, read.numbered)
+    :read(folder, read) => print_samples(folder.path(), reset_after, read)
     :patrol(folder, patrol) => run_patrol(folder.path(), reset_after, patrol.rounds)
     :status(folder) => print_status(folder.path(), reset_after)
     :flip(folder, address, bits) => {
@@ -170,15 +177,15 @@ fn append(folder: Path, reset_after: Size?) -> Exit {
   })
 }
 
-fn print_samples(folder: Path, reset_after: Size?, is_numbered: Bool) -> Exit {
+fn print_samples(folder: Path, reset_after: Size?, read: Read) -> Exit {
   with_store(folder, reset_after, (edit opened) => {
     var gaps = List<Gap>()
     io.with_stdout(add => {
       gaps = opened.read((number, sample) => {
-        if is_numbered { add("{number}\t") }
+        if read.numbered { add("{number}\t") }
         add(sample)
         add("\n")
-      })
+      }, read.from, read.to)
     })
 
     warn(opened.take_findings())

@@ -180,3 +180,24 @@ test "two commands at once act as if one ran after the other" with scenarios {
     )
   )
 }
+
+test "read prints a range, and reports only the losses in it" with scenarios {
+  with_probe(() => {
+    flip_bits(64, [300, 364])
+    _ = run_command("append probe", input: "rock\ngas\nflux\n")
+    expect run_command("read probe --from 4 --to 4 -n") == CommandResult { stdout: "4\tgas\n" }
+    expect run_command("read probe --from 3 --to 99")
+      == CommandResult { stdout: "rock\ngas\nflux\n" }
+    expect run_command("read probe --from 6") == CommandResult {}
+    expect run_command("read probe --from 2 --to 3") == CommandResult {
+      exit_code: 1,
+      stdout: "rock\n",
+      stderr: "page 64: beyond repair\nsample 2 is lost\n",
+    }
+
+    for range in ["--from 0", "--from -1", "--to 0", "--from 3 --to 2"] {
+      refused = run_command("read probe {range}")
+      expect refused.exit_code == 2 and refused.stdout == ""
+    }
+  })
+}

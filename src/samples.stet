@@ -10,6 +10,10 @@ pub const chunk_capacity = page.capacity - header_size
 // A place in the stream: after this many whole samples, and `offset` bytes into the next.
 pub data Position { samples: Int, offset: Int = 0 }
 
+pub fn Position.samples_begun(self) -> Int {
+  if @offset > 0 { @samples + 1 } else { @samples }
+}
+
 pub data Chunk { start: Position, text: List<u8> = [] }
 
 pub fn Chunk.end(self) -> Position {
@@ -22,6 +26,11 @@ pub fn Chunk.end(self) -> Position {
     samples: @start.samples + @text.count(byte => byte == '\n'),
     offset: @text.size - last_break - 1,
   }
+}
+
+// Does it hold any part of a sample whose number is above this one?
+pub fn Chunk.goes_past(self, number: Int) -> Bool {
+  not @text.is_empty() and @end().samples_begun() > number
 }
 
 // Adds as much of the text as fits, and returns how much that was.
@@ -54,16 +63,23 @@ pub data Gap { first: Int, last: Int }
 pub type Assembler {
   partial: List<u8> = [],  // the start of a sample
   partial_index: Int = 0,  // how many samples come before that one
-  accounted: Int = 0,      // how many have been delivered or put in a gap
+  accounted: Int,          // how many have been delivered or put in a gap, or aren't wanted
+  last: Int,               // the last one that's wanted
   gaps: List<Gap> = [],
 }
 
-pub fn Assembler.new() -> Assembler { Assembler {} }
+// It's for the samples from `first` to `last`, both included.
+pub fn Assembler.new(first: Int, last: Int) -> Assembler {
+  Assembler { accounted: first - 1, last }
+}
 
-// Passes each sample that this chunk completes to `deliver`, with its number.
+// Have the chunks gone past the last sample that's wanted?
+pub fn Assembler.is_done(self) -> Bool { @accounted >= @last }
+
+// Passes each wanted sample that this chunk completes to `deliver`, with its number.
 pub fn Assembler.add<E>(edit self, chunk: Chunk, deliver: fn(Int, [u8]) fails E) {
   var at = chunk.start, from = 0
-  while from < chunk.text.size {
+  while from < chunk.text.size and at.samples < @last {
     (piece, after) = chunk.text[from..].cut('\n')
     if at.offset == 0 {
       @partial.clear()
@@ -83,11 +99,13 @@ pub fn Assembler.add<E>(edit self, chunk: Chunk, deliver: fn(Int, [u8]) fails E)
     at = Position { samples: at.samples + 1 }
     from += piece.size + 1
   }
+
+  if at.samples >= @last { @skip_to(@last) }
 }
 
-// Returns the samples that weren't delivered, out of the `total` that were stored.
-pub fn Assembler.finish(take self, total: Int) -> List<Gap> {
-  @skip_to(total)
+// Returns the samples that weren't delivered, out of those that were wanted.
+pub fn Assembler.finish(take self) -> List<Gap> {
+  @skip_to(@last)
   @gaps
 }
 

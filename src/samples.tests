@@ -29,7 +29,7 @@ expect Chunk.from_payload([]) is none
 
 test "lost chunks cost exactly the samples that touch them" (lengths: List<Length>, lost: Set<u8>) {
   lines = List.filled_by(lengths.size, at => List.filled(lengths[at].bytes, 'a' + u8(at % 26)))
-  var assembler = Assembler.new(), delivered = List<(Int, List<u8>)>()
+  var assembler = Assembler.new(1, lines.size), delivered = List<(Int, List<u8>)>()
   for at, chunk in cut_into_chunks(lines.flat_map(line => concat([line, "\n"]))) {
     if lost.has(u8.wrap(at)) { continue }
     assembler.add(chunk, (number, sample) => delivered.push((number, copy sample)))
@@ -47,6 +47,6 @@ test "lost chunks cost exactly the samples that touch them" (lengths: List<Lengt
   }
 
   expect delivered == kept
-  gaps = assembler.finish(lines.size)
+  gaps = assembler.finish()
   expect gaps.flat_map(gap => List.filled_by(gap.last - gap.first + 1, n => gap.first + n)) == gone
 }

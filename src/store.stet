@@ -133,7 +133,7 @@ fn salvage_state(opened: Memory, log_pages: LogPages) -> State {
   }
 
   // A sample with no end keeps its number, and is reported as lost.
-  samples = if end.offset > 0 { end.samples + 1 } else { end.samples }
+  samples = end.samples_begun()
   State { log_pages, log_size: size, samples, written_pages: size.ceil_div(chunk_capacity) }
 }
 

@@ -538,3 +538,66 @@ test "damage in any page that a command reads is reported, and heats its region 
     heat = heat * 7 / 8
   }
 }
+
+// What a read gives, with a number for each sample.
+data Range { samples: List<(Int, Text)>, lost: List<Int> }
+
+fn read_range(from: Int, to: Int) -> Range {
+  var store = open("probe"), samples = List<(Int, Text)>()
+  gaps = store.read((number, sample) => samples.push((number, "{sample.utf8_lossy()}\n")), from, to)
+  lost = gaps.flat_map(gap => List.filled_by(gap.last - gap.first + 1, at => gap.first + at))
+  Range { samples, lost }
+}
+
+// Sizes that put a sample's end before, on and after the end of a page.
+const edge_sizes = [
+  1,
+  5,
+  chunk_capacity / 2,
+  chunk_capacity - 1,
+  chunk_capacity,
+  2 * chunk_capacity,
+]
+
+test "any range is that part of a whole read, whichever pages are lost" (seed: Int) {
+  create("probe", 32)
+  var rng = random.new(seed)
+  append(
+    List.filled_by(16, at => line_of("{at % 10}", edge_sizes[rng.below(edge_sizes.size)])).join("")
+  )
+  for index in 0..32 {
+    if rng.chance(0.2) { faults.destroy(first_log_page + index) }
+  }
+
+  whole = read_range(1, 16)
+  for from in 1..=17 {
+    to = from + rng.below(4)
+    expect read_range(from, to) == Range {
+      samples: whole.samples.filter(((number, _)) => from <= number <= to),
+      lost: whole.lost.filter(number => from <= number <= to),
+    }
+  }
+}
+
+// The pages of the log that the work reads, with repeats.
+fn log_pages_read<E>(work: fn() fails E) -> Int {
+  earlier = Disk.read_at.calls.size
+  work()
+  Disk.read_at.calls[earlier..].count(call => call.args.at >= first_log_page * page.size)
+}
+
+test "a short range reads few pages, and counts their flips once" {
+  create("probe", 256)
+  append(line_of("a", chunk_capacity / 2).repeat(512))
+  faults.flip_word_everywhere(0, 1)
+  _ = boot()
+
+  var store = open("probe")
+  from = each(1, 2, 200, 257, 511)
+  expect log_pages_read(() => {
+    _ = store.read((_, _) => {}, from, from + 1)
+  }) <= 11
+
+  found = store.take_findings()
+  expect found != [] and found.all(finding => found.count(other => other == finding) == 1)
+}

@@ -52,24 +52,86 @@ pub fn Store.append(edit self, lines: [u8]) {
   @commit()
 }
 
-// Passes every sample that survives to `deliver`, in order and with its number, and returns the
-// others. It repairs the pages that it reads.
-pub fn Store.read<E>(edit self, deliver: fn(Int, [u8]) fails E) -> List<Gap> {
-  var assembler = Assembler.new(), regions_with_losses = Set<Region>()
-  for index in 0..@state.used_pages() {
-    sound = @inspect(index) else {
-      regions_with_losses.add(@state.region_of(index))
+// Passes the samples from `from` to `to` that survive to `deliver`, in order and with their
+// numbers, and returns the others. It repairs the pages that it reads.
+pub fn Store.read<E>(
+  edit self,
+  deliver: fn(Int, [u8]) fails E,
+  from: Int = 1,
+  to: Int? = none,
+) -> List<Gap> {
+  (first, last) = (max(from, 1), min(to else @state.samples, @state.samples))
+  if first > last { return [] }
+
+  var assembler = Assembler.new(first, last), regions_with_losses = Set<Region>()
+  for index in @first_page_after(first - 1, edit regions_with_losses)..@state.used_pages() {
+    chunk = @read_chunk(index, edit regions_with_losses) else continue
+    assembler.add(chunk, deliver)
+    if assembler.is_done() { break }
+  }
+
+  @report_losses(regions_with_losses)
+  assembler.finish()
+}
+
+// Returns the first page that may hold any part of a sample after this one, by bisection. A page
+// that can't be read may have held whatever the sound pages on either side don't rule out.
+fn Store.first_page_after(edit self, number: Int, edit regions_with_losses: Set<Region>) -> Size {
+  if number == 0 { return 0 }
+
+  var low = 0, high = @state.used_pages()
+  while low < high {
+    middle = (low + high) / 2
+    (index, chunk) = @first_chunk_in(middle, high, edit regions_with_losses) else {
+      high = middle
       continue
     }
 
-    if @chunk_in(sound, index) is some(chunk) { assembler.add(chunk, deliver) }
+    if not chunk.goes_past(number) {
+      low = index + 1
+    } else if chunk.start.samples > number {
+      high = middle
+    } else {
+      // The next sample is in this page, and has filled any earlier ones since it began.
+      earlier_bytes = if chunk.start.samples == number { chunk.start.offset } else { 0 }
+      low = max(low, index - earlier_bytes.ceil_div(chunk_capacity))
+      break
+    }
   }
 
+  // The repairs are saved now, or reading those pages again would count their flips twice.
+  @save_findings()
+  low
+}
+
+fn Store.first_chunk_in(
+  edit self,
+  from: Size,
+  to: Size,
+  edit regions_with_losses: Set<Region>,
+) -> (Size, Chunk)? {
+  for index in from..to {
+    if @read_chunk(index, edit regions_with_losses) is some(chunk) { return (index, chunk) }
+  }
+
+  none
+}
+
+// Returns none if the page has no samples to give. Pass the set to `report_losses` afterwards.
+fn Store.read_chunk(edit self, index: Size, edit regions_with_losses: Set<Region>) -> Chunk? {
+  sound = @inspect(index) else {
+    regions_with_losses.add(@state.region_of(index))
+    return none
+  }
+
+  @chunk_in(sound, index)
+}
+
+fn Store.report_losses(edit self, regions: Set<Region>) {
   // The repairs are saved first, or the visits would count their flips again.
   @save_findings()
-  for region in regions_with_losses { @visit(region) }
+  for region in regions { @visit(region) }
   @save_findings()
-  assembler.finish(@state.samples)
 }
 
 // Returns the chunk that the next sample starts in, and its page. That's a new one if the last is
