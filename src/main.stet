@@ -38,6 +38,7 @@ type Command =
   | init(store: cli.File, Init)  // make an empty store in this folder
   | append(store: cli.File)  // store each line of standard input as a sample, all or none
   | read(store: cli.File, Read)  // print the samples
+  | release(store: cli.File, n: Count)  // give up samples 1 to N, so that their room can be reused
   | patrol(store: cli.File, Patrol)  // visit regions of the log, and repair their pages
   | status(store: cli.File)  // print the totals, and the regions that have had errors
   | flip(store: cli.File, page: Address, bits: Bits)  // flip these bits of a page, from 0 to 8191
@@ -47,6 +48,7 @@ data Init {
   pages: LogPages = 1024,  // pages for the log, of 1 KiB each
 }
 
+type Count = Int where it >= 0
 type SampleNumber = Int where it >= 1
 
 data Read {
@@ -98,6 +100,7 @@ fn main() -> u8 {
       store.NotAStore(_) => stop(:trouble, "the memory file isn't a store")
       radiation.NoSuchPage(asked) =>
         stop(:trouble, "there's no page {asked.address} in a memory of {asked.page_count} pages")
+      store.NoSuchSample(asked) => stop(:trouble, "there's no sample {asked.number}")
       InputTooLarge(_) => stop(:log_full, "the log is full: the input is larger than the memory")
       store.LogFull(full) => stop(
         :log_full,
@@ -123,6 +126,7 @@ fn run(options: Options) -> Exit {
     }
     :append(folder) => append(folder.path(), reset_after)
     :read(folder, read) => print_samples(folder.path(), reset_after, read)
+    :release(folder, last) => release(folder.path(), reset_after, last)
     :patrol(folder, patrol) => run_patrol(folder.path(), reset_after, patrol.rounds)
     :status(folder) => print_status(folder.path(), reset_after)
     :flip(folder, address, bits) => {
@@ -177,6 +181,20 @@ fn append(folder: Path, reset_after: Size?) -> Exit {
   })
 }
 
+fn release(folder: Path, reset_after: Size?, last: Int) -> Exit {
+  // A release isn't acknowledged until it's saved.
+  claim before Console.print(_) { Store.release returned _ }
+
+  with_store(folder, reset_after, (edit opened) => {
+    before = opened.state.released
+    opened.release(last)
+    given_up = opened.state.released - before
+    kept = opened.state.samples - opened.state.released
+    Console.print("released {given_up.with_noun("sample", "samples")}, {kept.with_commas()} kept")
+    :ok
+  })
+}
+
 fn print_samples(folder: Path, reset_after: Size?, read: Read) -> Exit {
   with_store(folder, reset_after, (edit opened) => {
     var gaps = List<Gap>()
@@ -189,16 +207,25 @@ fn print_samples(folder: Path, reset_after: Size?, read: Read) -> Exit {
     })
 
     warn(opened.take_findings())
-    for gap in gaps { io.print_error(describe(gap)) }
+    released = Gap {
+      first: read.from,
+      last: min(read.to else Int.max_value(), opened.state.released),
+    }
+
+    if released.first <= released.last {
+      io.print_error(describe(released, "was released", "were released"))
+    }
+
+    for gap in gaps { io.print_error(describe(gap, "is lost", "are lost")) }
     if gaps.is_empty() { :ok } else { :beyond_repair }
   })
 }
 
-fn describe(gap: Gap) -> Text {
+fn describe(gap: Gap, singular: Str, plural: Str) -> Text {
   if gap.first == gap.last {
-    "sample {gap.first} is lost"
+    "sample {gap.first} {singular}"
   } else {
-    "samples {gap.first} to {gap.last} are lost"
+    "samples {gap.first} to {gap.last} {plural}"
   }
 }
 
@@ -236,6 +263,7 @@ fn print_status(folder: Path, reset_after: Size?) -> Exit {
   with_store(folder, reset_after, (edit opened) => {
     state = opened.state
     Console.print("samples: {state.samples}")
+    Console.print("released: {state.released}")
     Console.print("bytes used: {state.log_size} of {state.capacity()}")
     Console.print("patrol rounds: {state.totals.rounds}")
     Console.print("corrected bits: {state.totals.corrected_bits}")

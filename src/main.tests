@@ -48,6 +48,7 @@ test "radiation and resets are reported apart, and added up" with scenarios {
 
     expect run_command("status probe").stdout == """
       samples: 4
+      released: 0
       bytes used: 18 of 29696
       patrol rounds: 0
       corrected bits: 3
@@ -173,7 +174,7 @@ test "two commands at once act as if one ran after the other" with scenarios {
   with_probe(
     () => check_concurrent(
       "append probe",
-      each("append probe", "read probe"),
+      each("append probe", "read probe", "release probe 3"),
       reads: ["read probe"],
       first_input: "rock\n",
       second_input: "gas\n",
@@ -199,5 +200,64 @@ test "read prints a range, and reports only the losses in it" with scenarios {
       refused = run_command("read probe {range}")
       expect refused.exit_code == 2 and refused.stdout == ""
     }
+  })
+}
+
+test "release counts what it newly gave up, and can be repeated" with scenarios {
+  with_probe(() => {
+    _ = run_command("append probe", input: "a\n".repeat(4998))
+    expect run_command("release probe 5001")
+      == CommandResult { exit_code: 2, stderr: "mend: there's no sample 5001\n" }
+    expect run_command("release probe -1").exit_code == 2
+    expect run_command("release probe 1200")
+      == CommandResult { stdout: "released 1,200 samples, 3,800 kept\n" }
+    for last in [1200, 7, 0] {
+      expect run_command("release probe {last} --reset-after 0")
+        == CommandResult { stdout: "released 0 samples, 3,800 kept\n" }
+    }
+
+    expect run_command("release probe 4999").stdout == "released 3,799 samples, 1 kept\n"
+    expect run_command("release probe 5000").stdout == "released 1 sample, 0 kept\n"
+    expect run_command("append probe", input: "rock\n").stdout == "stored 1 sample, 5,001 in all\n"
+    expect run_command("status probe").stdout.starts_with("samples: 5001\nreleased: 5000\n")
+  })
+}
+
+test "read names the released samples in its range, and never prints them" with scenarios {
+  with_probe(() => {
+    _ = run_command("append probe", input: "rock\n")
+    _ = run_command("release probe 2")
+    expect run_command("read probe -n")
+      == CommandResult { stdout: "3\trock\n", stderr: "samples 1 to 2 were released\n" }
+    expect run_command("read probe --to 1") == CommandResult { stderr: "sample 1 was released\n" }
+    expect run_command("read probe --from 2")
+      == CommandResult { stdout: "rock\n", stderr: "sample 2 was released\n" }
+    expect run_command("read probe --from 3") == CommandResult { stdout: "rock\n" }
+  })
+}
+
+test "release recovers first, and obeys --reset-after" with scenarios {
+  with_probe(() => {
+    expect run_command("append probe --reset-after 7500", input: "rock\n").exit_code == 4
+    expect run_command("release probe 1") == CommandResult {
+      stdout: "released 1 sample, 2 kept\n",
+      stderr: "reset: recovered an interrupted write from the journal\n",
+    }
+
+    expect run_command("release probe 3 --reset-after 3000")
+      == CommandResult { exit_code: 4, stderr: "mend: the computer reset\n" }
+    expect run_command("read probe").stdout == "dust\nrock\n"
+  })
+}
+
+test "whatever fails, a release happens whole or not at all" with scenarios {
+  set_time_limit(120s)
+  with_probe(() => {
+    _ = run_command("append probe", input: "rock\n".repeat(400))
+    check_all_or_nothing(
+      "release probe {each(300, 402)}",
+      reads: ["read probe -n"],
+      ignored_files: ["probe/memory"],
+    )
   })
 }

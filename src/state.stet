@@ -16,6 +16,9 @@ pub data State {
   log_size: Size = 0,
   samples: Size = 0,
 
+  // The samples up to this one have been given up. The later ones are kept.
+  released: Size = 0,
+
   // No page from this one on has been written. It's only past the log's end during a long append.
   written_pages: Size = 0,
 
@@ -25,7 +28,7 @@ pub data State {
   lost_pages: [u32; region_count] = [0; region_count],
 
   totals: Totals = Totals {},
-} where log_size <= log_pages * chunk_capacity, written_pages <= log_pages
+} where log_size <= log_pages * chunk_capacity, written_pages <= log_pages, released <= samples
 
 pub State is Bytes { is_saved = true }
 

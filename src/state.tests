@@ -1,3 +1,5 @@
+import codec
+
 test "the largest state fits in a page" {
   var hottest = Schedule.new()
   for region in 0..region_count {
@@ -10,6 +12,7 @@ test "the largest state fits in a page" {
     log_pages,
     log_size: log_pages * chunk_capacity,
     samples: most,
+    released: most,
     written_pages: log_pages,
     schedule: hottest,
     lost_pages: [u32.max_value(); region_count],
@@ -23,4 +26,24 @@ test "the largest state fits in a page" {
   }
 
   expect bytes.encode(state).size <= page.capacity - 100
+}
+
+// These bytes are from a store that the program wrote before it could release samples.
+test "a state from before releases keeps every sample" {
+  saved = codec.from_hex(
+    "874632cc49ea651696dc97a09e9aaf09582000000000000000000000000000000000000000000000000000000000"
+      + "0000000083fa10314317b35820e000000000000000000000000000000000000000000000000000000000000000"
+      + "015820000001010101010101010101010101010101010101010101010101010101010118208581087f12af1c62"
+      + "2ced8001000000010102"
+  ) else panic("it's hex")
+
+  state = bytes.try_decode<State>(saved) else panic("it's a state")
+  expect state == State {
+    log_pages: 32,
+    log_size: 9,
+    samples: 2,
+    written_pages: 1,
+    schedule: state.schedule,
+    totals: Totals { rounds: 1, corrected_bits: 1 },
+  }
 }

@@ -1,8 +1,11 @@
-// Appending samples and reading them back.
+// Appending samples, reading them back and releasing them.
 part of store
 
 // The samples don't fit, so none of them has been stored.
 pub data LogFull { needed_bytes: Size, free_bytes: Size }
+
+// The sample hasn't been stored yet, so nothing has been released.
+pub data NoSuchSample { number: Int }
 
 // Stores each line as a sample, durably, and all of them or none. Every line ends with a newline.
 //
@@ -52,15 +55,24 @@ pub fn Store.append(edit self, lines: [u8]) {
   @commit()
 }
 
-// Passes the samples from `from` to `to` that survive to `deliver`, in order and with their
-// numbers, and returns the others. It repairs the pages that it reads.
+// Gives up the samples from 1 to `last`, durably, and all of them or none.
+pub fn Store.release(edit self, last: Int) {
+  if last > @state.samples { fail NoSuchSample { number: last } }
+  if last <= @state.released { return }
+
+  @state.released = last
+  @commit()
+}
+
+// Passes the kept samples from `from` to `to` that survive to `deliver`, in order and with their
+// numbers, and returns those that don't. It repairs the pages that it reads.
 pub fn Store.read<E>(
   edit self,
   deliver: fn(Int, [u8]) fails E,
   from: Int = 1,
   to: Int? = none,
 ) -> List<Gap> {
-  (first, last) = (max(from, 1), min(to else @state.samples, @state.samples))
+  (first, last) = (max(from, @state.released + 1), min(to else @state.samples, @state.samples))
   if first > last { return [] }
 
   var assembler = Assembler.new(first, last), regions_with_losses = Set<Region>()
