@@ -264,7 +264,7 @@ fn print_status(folder: Path, reset_after: Size?) -> Exit {
     state = opened.state
     Console.print("samples: {state.samples}")
     Console.print("released: {state.released}")
-    Console.print("bytes used: {state.log_size} of {state.capacity()}")
+    Console.print("bytes used: {state.bytes_used()} of {state.capacity()}")
     Console.print("patrol rounds: {state.totals.rounds}")
     Console.print("corrected bits: {state.totals.corrected_bits}")
     Console.print("recovered writes: {state.totals.recovered_writes}")

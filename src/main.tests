@@ -261,3 +261,34 @@ test "whatever fails, a release happens whole or not at all" with scenarios {
     )
   })
 }
+
+test "released room is reused, and a sample may span the join" with scenarios {
+  scenarios.run(main, autostart: false, () => {
+    expect run_command("init probe --pages 32") == CommandResult {}
+    expect run_command("append probe", input: "x".repeat(27_839) + "\nice\ndust\nflux\n")
+      == CommandResult { stdout: "stored 4 samples, 4 in all\n" }
+    expect run_command("release probe 5")
+      == CommandResult { exit_code: 2, stderr: "mend: there's no sample 5\n" }
+    expect run_command("release probe 2")
+      == CommandResult { stdout: "released 2 samples, 2 kept\n" }
+
+    newer = "y".repeat(1999) + "\nwind\nrain\n"
+    expect run_command("append probe", input: newer)
+      == CommandResult { stdout: "stored 3 samples, 7 in all\n" }
+    expect run_command("read probe -n --to 4")
+      == CommandResult { stdout: "3\tdust\n4\tflux\n", stderr: "samples 1 to 2 were released\n" }
+    expect run_command("read probe --from 5 --to 99") == CommandResult { stdout: newer }
+    expect run_command("status probe").stdout == """
+      samples: 7
+      released: 2
+      bytes used: 2024 of 29696
+      patrol rounds: 0
+      corrected bits: 0
+      recovered writes: 0
+      abandoned writes: 0
+      rebuilt pages: 0
+      pages beyond repair: 0
+
+      """
+  })
+}

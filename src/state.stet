@@ -1,4 +1,7 @@
 // What the store knows about itself. It fits in one page, and every commit saves it twice.
+//
+// The log is a ring. A page's index is its place in the ring, and its serial is how many pages the
+// log had used before it. The two are the same until the log wraps.
 import bytes { Bytes }
 import ./findings { Finding }
 import ./layout
@@ -12,14 +15,18 @@ pub type LogPages = Int where region_count <= it <= page.max_count - layout.firs
 pub data State {
   log_pages: LogPages,
 
-  // Where the log ends, in bytes of chunk text. An append happens when these two are saved.
+  // Where the log ends, in bytes of chunk text since serial 0. An append happens when these two are
+  // saved.
   log_size: Size = 0,
   samples: Size = 0,
 
-  // The samples up to this one have been given up. The later ones are kept.
+  // The last sample that has been given up, and the serial of the oldest page that isn't free. A
+  // release happens when these two are saved.
   released: Size = 0,
+  first_page: Size = 0,
 
-  // No page from this one on has been written. It's only past the log's end during a long append.
+  // No page from this serial on has been written. It's only past the log's end during a long
+  // append.
   written_pages: Size = 0,
 
   schedule: Schedule = Schedule.new(),
@@ -28,7 +35,11 @@ pub data State {
   lost_pages: [u32; region_count] = [0; region_count],
 
   totals: Totals = Totals {},
-} where log_size <= log_pages * chunk_capacity, written_pages <= log_pages, released <= samples
+}
+  where log_size <= (first_page + log_pages) * chunk_capacity,
+    written_pages <= first_page + log_pages,
+    released <= samples,
+    first_page <= log_size.ceil_div(chunk_capacity)
 
 pub State is Bytes { is_saved = true }
 
@@ -41,9 +52,26 @@ pub data Totals {
   abandoned_writes: Size = 0,
 }
 
+// The serial that follows the log's last page.
 pub fn State.used_pages(self) -> Size { @log_size.ceil_div(chunk_capacity) }
 
 pub fn State.capacity(self) -> Size { @log_pages * chunk_capacity }
+
+// The log can't grow into this serial, which would be its oldest page again.
+pub fn State.page_limit(self) -> Size { @first_page + @log_pages }
+
+// Once nothing is kept, the log's last page is free too, and its end comes before `first_page`.
+pub fn State.bytes_used(self) -> Size { max(@log_size - @first_page * chunk_capacity, 0) }
+
+pub fn State.index_of(self, serial: Size) -> Size { serial % @log_pages }
+
+pub fn State.address_of(self, serial: Size) -> page.Address {
+  layout.first_log_page + @index_of(serial)
+}
+
+pub fn State.is_free(self, index: Size) -> Bool {
+  (index - @first_page).floor_mod(@log_pages) >= @used_pages() - @first_page
+}
 
 // The region's pages, counted from the start of the log. The second number is past its end.
 pub fn State.pages_of(self, region: schedule.Region) -> (Size, Size) {

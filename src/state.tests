@@ -10,10 +10,11 @@ test "the largest state fits in a page" {
   log_pages = page.max_count - layout.first_log_page
   state = State {
     log_pages,
-    log_size: log_pages * chunk_capacity,
+    log_size: most,
     samples: most,
     released: most,
-    written_pages: log_pages,
+    first_page: most / chunk_capacity,
+    written_pages: most / chunk_capacity,
     schedule: hottest,
     lost_pages: [u32.max_value(); region_count],
     totals: Totals {

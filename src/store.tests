@@ -601,3 +601,102 @@ test "a short range reads few pages, and counts their flips once" {
   found = store.take_findings()
   expect found != [] and found.all(finding => found.count(other => other == finding) == 1)
 }
+
+fn release(last: Int, reset_after: Size? = none) {
+  var store = open("probe", reset_after)
+  store.release(last)
+}
+
+const full_page = line_of("p", chunk_capacity)
+
+test "a full log takes more once its oldest page has no kept sample" {
+  create("probe", 32)
+  append("a\n" + line_of("b", chunk_capacity) + line_of("c", 31 * chunk_capacity - 2))
+  release(1)
+  expect append("\n") fails LogFull { needed_bytes: 1, free_bytes: 0 }
+
+  release(2)
+  expect append(full_page + "\n") fails LogFull {
+    needed_bytes: chunk_capacity + 1,
+    free_bytes: chunk_capacity,
+  }
+
+  append(full_page)
+  expect contents() == Contents { text: line_of("c", 31 * chunk_capacity - 2) + full_page }
+}
+
+test "once nothing is kept, the whole capacity fits, wherever the log ended" {
+  create("probe", 32)
+  append(line_of("a", each(5, chunk_capacity, 32 * chunk_capacity - 1, 32 * chunk_capacity)))
+  release(1)
+  expect saved_state().bytes_used() == 0
+
+  append(line_of("b", 32 * chunk_capacity))
+  expect read_range(1, 2) == Range { samples: [(2, line_of("b", 32 * chunk_capacity))], lost: [] }
+}
+
+// Page 1 holds the end of sample 2, sample 3 and the start of sample 4.
+test "a lost page is rebuilt once every sample that it may have held is released" {
+  create("probe", 32)
+  append("a\n" + line_of("b", chunk_capacity) + "c\n" + line_of("d", chunk_capacity) + "e\n")
+  faults.destroy(first_log_page + 1)
+  release(3)
+  expect saved_state().bytes_used() == chunk_capacity + 6
+  expect patrol(16).all(found => found == :lost(first_log_page + 1))
+  expect contents() == Contents { text: "e\n", gaps: [Gap { first: 4, last: 4 }] }
+
+  release(4)
+  expect patrol(16) == [:rebuilt(first_log_page + 1)]
+  expect saved_state().lost_pages[1] == 0 and contents() == Contents { text: "e\n" }
+}
+
+test "a lost last page's remainder is skipped, even at the join" {
+  create("probe", 32)
+  append(full_page.repeat(31) + "a\n")
+  release(1)
+  faults.destroy(first_log_page + 31)
+  expect append(full_page + "\n") fails LogFull {
+    needed_bytes: chunk_capacity + 1,
+    free_bytes: chunk_capacity,
+  }
+
+  append("b\n")
+  expect read_range(32, 33) == Range { samples: [(33, "b\n")], lost: [32] }
+}
+
+// A destroyed slot leaves a page as it was a lap ago, and this puts one back in the same way.
+test "an earlier lap's page is never read, and never misleads a release" {
+  create("probe", 32)
+  append(full_page.repeat(32))
+  (stale, earlier) = (each(1, 15, 16, 31), log_image())
+  release(32)
+  lines = List.filled_by(32, at => line_of("{at % 10}", chunk_capacity))
+  append(lines.join(""))
+  faults.overwrite(first_log_page + stale, earlier[stale * page.size..][..page.size])
+
+  release(33)
+  expect saved_state().bytes_used() == 31 * chunk_capacity
+  expect contents() == Contents {
+    text: lines[1..stale].join("") + lines[stale + 1..].join(""),
+    gaps: [Gap { first: 33 + stale, last: 33 + stale }],
+  }
+}
+
+test "a reset in an append of two commits across the join spares every kept sample" {
+  create("probe", 70)
+  append(full_page.repeat(50) + "kept\n")
+  release(50)
+  long = line_of("a", 70 * chunk_capacity - 5)
+
+  // The first commit writes 124 pages, and the second raises its applying flag with its 19th.
+  pages_written = each(1, 63, 100, 124, 142, 143, 150)
+  expect append(long, reset_after: pages_written * page.size) fails memory.Reset {}
+  expect contents()
+    == Contents { text: if pages_written < 143 { "kept\n" } else { "kept\n" + long } }
+}
+
+test "a release reads few pages" {
+  create("probe", 256)
+  append(line_of("a", chunk_capacity / 2).repeat(512))
+  expect log_pages_read(() => release(each(1, 2, 200, 511, 512))) <= 9
+}

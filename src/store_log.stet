@@ -26,16 +26,16 @@ pub fn Store.append(edit self, lines: [u8]) {
   }
 
   if lines.is_empty() { return }
-  var (first_index, first) = @open_chunk()
+  var (first_serial, first) = @open_chunk()
   @save_findings()
 
-  start = first_index * chunk_capacity + first.text.size
-  free_bytes = @state.capacity() - start
+  start = first_serial * chunk_capacity + first.text.size
+  free_bytes = @state.page_limit() * chunk_capacity - start
   if lines.size > free_bytes { fail LogFull { needed_bytes: lines.size, free_bytes } }
 
   @erase_leftovers((start + lines.size).ceil_div(chunk_capacity))
 
-  var done = first.fill(lines), end = first.end(), index = first_index + 1
+  var done = first.fill(lines), end = first.end(), serial = first_serial + 1
   while done < lines.size {
     invariant done <= lines.size
       and end.samples == old @state.samples + lines[..done].count(byte => byte == '\n')
@@ -43,23 +43,29 @@ pub fn Store.append(edit self, lines: [u8]) {
     var chunk = Chunk { start: end }
     done += chunk.fill(lines[done..])
     end = chunk.end()
-    @queue(Page.new(first_log_page + index, chunk.to_payload()))
-    index += 1
-    @state.written_pages = index
+    @queue(Page.new(@state.address_of(serial), chunk.to_payload()))
+    serial += 1
+    @state.written_pages = serial
   }
 
-  @queue(Page.new(first_log_page + first_index, first.to_payload()))
-  @state.written_pages = index
+  @queue(Page.new(@state.address_of(first_serial), first.to_payload()))
+  @state.written_pages = serial
   @state.log_size = start + lines.size
   @state.samples = end.samples
   @commit()
 }
 
-// Gives up the samples from 1 to `last`, durably, and all of them or none.
+// Gives up the samples from 1 to `last`, durably, and all of them or none. Their pages keep their
+// text until an append needs the room.
 pub fn Store.release(edit self, last: Int) {
   if last > @state.samples { fail NoSuchSample { number: last } }
   if last <= @state.released { return }
 
+  var regions_with_losses = Set<Region>()
+  first_page = @first_page_after(last, edit regions_with_losses)
+  @report_losses(regions_with_losses)
+
+  @state.first_page = first_page
   @state.released = last
   @commit()
 }
@@ -76,8 +82,8 @@ pub fn Store.read<E>(
   if first > last { return [] }
 
   var assembler = Assembler.new(first, last), regions_with_losses = Set<Region>()
-  for index in @first_page_after(first - 1, edit regions_with_losses)..@state.used_pages() {
-    chunk = @read_chunk(index, edit regions_with_losses) else continue
+  for serial in @first_page_after(first - 1, edit regions_with_losses)..@state.used_pages() {
+    chunk = @read_chunk(serial, edit regions_with_losses) else continue
     assembler.add(chunk, deliver)
     if assembler.is_done() { break }
   }
@@ -86,27 +92,28 @@ pub fn Store.read<E>(
   assembler.finish()
 }
 
-// Returns the first page that may hold any part of a sample after this one, by bisection. A page
-// that can't be read may have held whatever the sound pages on either side don't rule out.
+// Returns the serial of the first page that may hold any part of a sample after this one, by
+// bisection. A page that can't be read may have held whatever its sound neighbors don't rule out.
 fn Store.first_page_after(edit self, number: Int, edit regions_with_losses: Set<Region>) -> Size {
-  if number == 0 { return 0 }
+  if number == @state.released { return @state.first_page }
+  if number == @state.samples { return @state.used_pages() }
 
-  var low = 0, high = @state.used_pages()
+  var low = @state.first_page, high = @state.used_pages()
   while low < high {
     middle = (low + high) / 2
-    (index, chunk) = @first_chunk_in(middle, high, edit regions_with_losses) else {
+    (serial, chunk) = @first_chunk_in(middle, high, edit regions_with_losses) else {
       high = middle
       continue
     }
 
     if not chunk.goes_past(number) {
-      low = index + 1
+      low = serial + 1
     } else if chunk.start.samples > number {
       high = middle
     } else {
       // The next sample is in this page, and has filled any earlier ones since it began.
       earlier_bytes = if chunk.start.samples == number { chunk.start.offset } else { 0 }
-      low = max(low, index - earlier_bytes.ceil_div(chunk_capacity))
+      low = max(low, serial - earlier_bytes.ceil_div(chunk_capacity))
       break
     }
   }
@@ -122,21 +129,22 @@ fn Store.first_chunk_in(
   to: Size,
   edit regions_with_losses: Set<Region>,
 ) -> (Size, Chunk)? {
-  for index in from..to {
-    if @read_chunk(index, edit regions_with_losses) is some(chunk) { return (index, chunk) }
+  for serial in from..to {
+    if @read_chunk(serial, edit regions_with_losses) is some(chunk) { return (serial, chunk) }
   }
 
   none
 }
 
-// Returns none if the page has no samples to give. Pass the set to `report_losses` afterwards.
-fn Store.read_chunk(edit self, index: Size, edit regions_with_losses: Set<Region>) -> Chunk? {
+// Returns none if the page has no kept samples to give. Pass the set to `report_losses` afterwards.
+fn Store.read_chunk(edit self, serial: Size, edit regions_with_losses: Set<Region>) -> Chunk? {
+  index = @state.index_of(serial)
   sound = @inspect(index) else {
     regions_with_losses.add(@state.region_of(index))
     return none
   }
 
-  @chunk_in(sound, index)
+  @chunk_in(sound, serial)
 }
 
 fn Store.report_losses(edit self, regions: Set<Region>) {
@@ -146,19 +154,20 @@ fn Store.report_losses(edit self, regions: Set<Region>) {
   @save_findings()
 }
 
-// Returns the chunk that the next sample starts in, and its page. That's a new one if the last is
-// full or lost.
+// Returns the chunk that the next sample starts in, and its page's serial. That's a new one if the
+// last is full, lost or free.
 fn Store.open_chunk(edit self) -> (Size, Chunk) {
   claim @state.samples == old @state.samples and @state.log_size == old @state.log_size
   claim if succeeds {
     result.1.start.samples + result.1.text.count(byte => byte == '\n') == @state.samples
   }
 
-  (index, used) = (@state.log_size / chunk_capacity, @state.log_size % chunk_capacity)
+  (serial, used) = (@state.log_size / chunk_capacity, @state.bytes_used() % chunk_capacity)
   end = Position { samples: @state.samples }
   if used > 0 {
+    index = @state.index_of(serial)
     if @inspect(index) is some(sound) {
-      if @chunk_in(sound, index) is some(last) and last.end() == end { return (index, last) }
+      if @chunk_in(sound, serial) is some(last) and last.end() == end { return (serial, last) }
     } else {
       @visit(@state.region_of(index))
     }
@@ -168,23 +177,32 @@ fn Store.open_chunk(edit self) -> (Size, Chunk) {
 }
 
 // Erases any text past the log's end, which could be read as samples if the state or a later
-// commit's page were lost. It looks at the pages before `end`, and at one commit's worth more,
+// commit's page were lost. It looks at the serials before `end`, and at one commit's worth more,
 // since a journal that's destroyed in mid-commit leaves pages that the state knows nothing of.
+//
+// Released text from an earlier lap stays, since its numbers can't be taken for a newer sample's.
 fn Store.erase_leftovers(edit self, end: Size) {
   claim @state.samples == old @state.samples and @state.log_size == old @state.log_size
   claim before Store.queue(store, _) {
     store.state.samples == old @state.samples and store.state.log_size == old @state.log_size
   }
 
-  for index in @state.log_size / chunk_capacity..min(end + journal.max_pages, @state.log_pages) {
-    address = first_log_page + index
+  // If the last page is free, the ring comes back to it before `page_limit`.
+  from = @state.log_size / chunk_capacity
+  for serial in from..min(
+    end + journal.max_pages,
+    min(@state.page_limit(), from + @state.log_pages),
+  ) {
+    (index, address) = (@state.index_of(serial), @state.address_of(serial))
     sound = @inspect(index) else {
-      if index >= @state.used_pages() { @rebuild_free_page(index) }
+      if @state.is_free(index) { @rebuild_free_page(index) }
       continue
     }
 
     var chunk = Chunk.from_payload(sound.payload()) else continue
-    kept = max(@state.log_size - index * chunk_capacity, 0)
+    if serial >= @state.used_pages() and not chunk.goes_past(@state.released) { continue }
+
+    kept = if @state.is_free(index) { 0 } else { @state.log_size - serial * chunk_capacity }
     if chunk.text.size <= kept { continue }
 
     chunk.text.truncate(kept)
@@ -194,12 +212,12 @@ fn Store.erase_leftovers(edit self, end: Size) {
   if not @queued.is_empty() { @commit() }
 }
 
-// The state has the last word on where the log ends. A page can only hold more than that if the
-// journal was destroyed in mid-commit.
-fn Store.chunk_in(self, sound: Page, index: Size) -> Chunk? {
+// The state has the last word on where the log ends, and on what's kept. A page can only hold more
+// than that, or still hold an earlier lap's text, if the journal was destroyed in mid-commit.
+fn Store.chunk_in(self, sound: Page, serial: Size) -> Chunk? {
   var chunk = try Chunk.from_payload(sound.payload())
-  chunk.text.truncate(@state.log_size - index * chunk_capacity)
-  chunk
+  chunk.text.truncate(@state.log_size - serial * chunk_capacity)
+  if chunk.goes_past(@state.released) { chunk } else { none }
 }
 
 // Blanks the pages past the log's end, so that they can never be taken for samples.

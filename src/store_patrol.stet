@@ -116,7 +116,7 @@ fn Store.visit(edit self, region: Region) {
 
     if @inspect(index) is not none { continue }
 
-    if index >= @state.used_pages() {
+    if @state.is_free(index) {
       @rebuild_free_page(index)
       continue
     }
