@@ -10,6 +10,8 @@ pub const chunk_capacity = page.capacity - header_size
 // A place in the stream: after this many whole samples, and `offset` bytes into the next.
 pub data Position { samples: Int, offset: Int = 0 }
 
+pub Position is Ordered
+
 pub fn Position.samples_begun(self) -> Int {
   if @offset > 0 { @samples + 1 } else { @samples }
 }

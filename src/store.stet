@@ -10,6 +10,7 @@ import ./journal
 import ./layout { first_log_page }
 import ./memory { Memory }
 import ./page { Address, Page }
+import ./salvage { Clue }
 import ./samples { Assembler, Chunk, Gap, Position, chunk_capacity }
 import ./schedule { Region, region_count }
 import ./state { LogPages, State }
@@ -118,23 +119,21 @@ fn read_state(opened: Memory, edit found: List<Finding>) -> State? {
   best
 }
 
-// Finds the log's end from its pages. The totals and the patrol's history start again.
 fn salvage_state(opened: Memory, log_pages: LogPages) -> State {
-  var size = 0, end = Position { samples: 0 }
+  var clues = List<Clue>()
   for index in 0..log_pages {
-    start = index * chunk_capacity
-    if read_page(opened, first_log_page + index) is some(mended) {
-      chunk = Chunk.from_payload(mended.page.payload()) else continue
-      (size, end) = (start + chunk.text.size, chunk.end())
-    } else if size == start {
-      // The log may have gone on into this page, so take it to hold part of a sample.
-      (size, end) = (start + chunk_capacity, Position { ..end, offset: 1 })
-    }
+    found = read_page(opened, first_log_page + index)
+    clues.push(if found is some(mended) { Clue.of(mended.page.payload()) } else { :ruined })
   }
 
-  // A sample with no end keeps its number, and is reported as lost.
-  samples = end.samples_begun()
-  State { log_pages, log_size: size, samples, written_pages: size.ceil_div(chunk_capacity) }
+  salvage.state_from(clues)
+}
+
+// A free page with no text. It records the releases so far, since the text that it replaces may be
+// all that would have told a salvage how far the numbers had come.
+fn Store.empty_page(self, address: Address) -> Page {
+  if @state.released == 0 { return Page.blank(address) }
+  Page.new(address, Chunk { start: Position { samples: @state.released } }.to_payload())
 }
 
 spec fn is_committed(written: Page) -> Bool {

@@ -700,3 +700,81 @@ test "a release reads few pages" {
   append(line_of("a", chunk_capacity / 2).repeat(512))
   expect log_pages_read(() => release(each(1, 2, 200, 511, 512))) <= 9
 }
+
+test "the kept samples outlive both copies of the state, wherever the log has wrapped" {
+  create("probe", 32)
+  append(line_of("a", 700).repeat(40))
+  release(35)
+  lines = List.filled_by(each(1, 2, 3, 20, 36), at => line_of("{at % 10}", 700))
+  append(lines.join(""))
+  before = read_range(36, 99)
+  destroy_state()
+
+  expect read_range(36, 99) == before and contents().gaps == []
+  release(40)
+  append("next\n")
+  expect read_range(41 + lines.size, 99).samples == [(41 + lines.size, "next\n")]
+  expect contents() == Contents { text: lines.join("") + "next\n" }
+}
+
+test "a kept sample whose page is lost along with the state is never taken for a released one" {
+  create("probe", 32)
+  append(full_page.repeat(32))
+  release(5)
+  append(full_page.repeat(4) + "last\n")
+  faults.destroy(first_log_page + 5)
+  destroy_state()
+
+  expect read_range(6, 99).lost == [6] and read_range(6, 99).samples.size == 31
+  expect append(full_page) fails LogFull { .. }
+}
+
+test "a ruined page past the end of a log that hasn't wrapped is still free without the state" {
+  create("probe", 32)
+  append(full_page + "a\n")
+  for index in [0, 31] { faults.destroy(first_log_page + index) }
+  destroy_state()
+  expect saved_state().bytes_used() == chunk_capacity + 2
+}
+
+test "an earlier lap's page isn't taken for either end of the log, once the state is lost" {
+  create("probe", 32)
+  append(full_page.repeat(32))
+  (stale, earlier) = (each(0, 5, 9), log_image())
+  release(20)
+  append(line_of("n", chunk_capacity).repeat(11))
+  faults.overwrite(first_log_page + stale, earlier[stale * page.size..][..page.size])
+  before = read_range(21, 99)
+  destroy_state()
+
+  release(20)
+  expect read_range(21, 99) == before and before.lost == [33 + stale]
+}
+
+test "the numbers outlive the state, even when no released text is left" {
+  create("probe", 64)
+  append("a\nb\n")
+  release(2)
+  if each(false, true) {
+    faults.destroy(first_log_page)
+    _ = patrol(1)
+  } else {
+    expect append(full_page.repeat(64), reset_after: 140 * page.size) fails memory.Reset {}
+    _ = boot()
+  }
+
+  destroy_state()
+  append("c\n")
+  expect read_range(1, 9) == Range { samples: [(3, "c\n")], lost: [] }
+}
+
+test "the first page after a release of everything is still reported, if it's lost with the state" {
+  create("probe", 32)
+  (pages, tail) = each((0, "a\n"), (7, "a\n"), (31, "a\n"), (7, full_page), (31, full_page))
+  append(full_page.repeat(pages) + tail)
+  release(pages + 1)
+  append("b\n")
+  faults.destroy(first_log_page + (pages + 1) % 32)
+  destroy_state()
+  expect read_range(pages + 2, 99) == Range { samples: [], lost: [pages + 2] }
+}

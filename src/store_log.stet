@@ -181,6 +181,7 @@ fn Store.open_chunk(edit self) -> (Size, Chunk) {
 // since a journal that's destroyed in mid-commit leaves pages that the state knows nothing of.
 //
 // Released text from an earlier lap stays, since its numbers can't be taken for a newer sample's.
+// But a short last page is emptied once it's free, or a salvage could take it for the log's end.
 fn Store.erase_leftovers(edit self, end: Size) {
   claim @state.samples == old @state.samples and @state.log_size == old @state.log_size
   claim before Store.queue(store, _) {
@@ -206,7 +207,7 @@ fn Store.erase_leftovers(edit self, end: Size) {
     if chunk.text.size <= kept { continue }
 
     chunk.text.truncate(kept)
-    @queue(if kept == 0 { Page.blank(address) } else { Page.new(address, chunk.to_payload()) })
+    @queue(if kept == 0 { @empty_page(address) } else { Page.new(address, chunk.to_payload()) })
   }
 
   if not @queued.is_empty() { @commit() }
@@ -220,7 +221,7 @@ fn Store.chunk_in(self, sound: Page, serial: Size) -> Chunk? {
   if chunk.goes_past(@state.released) { chunk } else { none }
 }
 
-// Blanks the pages past the log's end, so that they can never be taken for samples.
+// Empties the pages past the log's end, so that they can never be taken for samples.
 fn Store.undo_unfinished_append(edit self) {
   used = @state.used_pages()
   if @state.written_pages <= used { return }

@@ -135,7 +135,7 @@ fn Store.visit(edit self, region: Region) {
 
 fn Store.rebuild_free_page(edit self, index: Size) {
   address = first_log_page + index
-  @queue(Page.blank(address))
+  @queue(@empty_page(address))
   @note(:rebuilt(address))
   @state.note_errors(index, errors_per_ruined_page)
 }

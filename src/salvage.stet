@@ -1,0 +1,116 @@
+// Works out the state from the log's pages, once both of its copies are destroyed.
+//
+// Every chunk says where in the stream it starts, so the newest one is the log's end, and the lap
+// of pages that leads up to it is in order. A sample only counts as released if the pages show that
+// it was. Any other that's missing is reported as lost.
+import ./samples { Chunk, Position, chunk_capacity }
+import ./state { LogPages, State }
+
+// Where a page's text is in the stream.
+pub data Span { start: Position, end: Position, size: Size }
+
+// What a page of the log says about the state.
+pub type Clue =
+  | ruined
+  | empty(released: Int)  // At least this many samples had been released when it was written.
+  | text(Span)
+
+pub fn Clue.of(payload: [u8]) -> Clue {
+  chunk = Chunk.from_payload(payload) else return :empty(0)
+  if chunk.text.is_empty() { return :empty(chunk.start.samples) }
+  :text(Span { start: chunk.start, end: chunk.end(), size: chunk.text.size })
+}
+
+// Takes a clue for each page of the log. The totals and the patrol's history start again.
+//
+// Only a serial's remainder matters, so the end is put in the second lap, to leave a lap before it.
+pub fn state_from(clues: [Clue]) -> State {
+  require LogPages.of(clues.size) is not none
+
+  log_pages = clues.size
+  recorded = clues.map(clue => if clue is :empty(released) { released } else { 0 }).max() else 0
+  var (log_size, end) = end_of_text(clues, recorded)
+
+  // The log may have gone on into ruined pages, so take them to hold part of a sample.
+  text_pages = log_size.ceil_div(chunk_capacity)
+  for serial in text_pages..text_pages + log_pages {
+    if log_size != serial * chunk_capacity or clues[serial % log_pages] is not :ruined { break }
+    (log_size, end) = (log_size + chunk_capacity, Position { ..end, offset: 1 })
+  }
+
+  used_pages = log_size.ceil_div(chunk_capacity)
+  lap_start = used_pages - log_pages
+  released = max(recorded, overwritten_samples(clues, lap_start))
+  State {
+    log_pages,
+    log_size,
+    // A sample with no end keeps its number, and is reported as lost.
+    samples: end.samples_begun(),
+    released,
+    first_page: first_kept_page(clues, lap_start, text_pages, released),
+    written_pages: used_pages,
+  }
+}
+
+// The log's size and its place in the stream, as far as its sound pages go.
+fn end_of_text(clues: [Clue], released: Int) -> (Size, Position) {
+  var newest: (Size, Span)? = none
+  for index, clue in clues {
+    :text(span) = clue else continue
+    if span.end.samples_begun() <= released { continue }
+    if newest is some((_, rival)) and span.start < rival.start { continue }
+    newest = (index, span)
+  }
+
+  if newest is some((index, span)) {
+    return ((clues.size + index) * chunk_capacity + span.size, span.end)
+  }
+
+  // No kept text is left. If there was any, it began just past a page that its append had emptied.
+  var next = clues.size
+  for index, clue in clues {
+    if released > 0 and clue == :empty(released) and clues[(index + 1) % clues.size] is :ruined {
+      next = clues.size + index + 1
+    }
+  }
+
+  (next * chunk_capacity, Position { samples: released })
+}
+
+// A page is only reused once it's free, so every sample that touched it before was released.
+fn overwritten_samples(clues: [Clue], lap_start: Size) -> Int {
+  var released = 0, newest = Position { samples: 0 }
+  for serial in lap_start..lap_start + clues.size {
+    :text(span) = clues[serial % clues.size] else continue
+
+    // What came just before the lap's first page was in the page where the log now ends.
+    if serial == lap_start { released = span.start.samples_begun() }
+
+    // Text that's out of order is an earlier lap's, which a destroyed journal failed to replace.
+    if span.start < newest {
+      released = max(released, span.end.samples_begun())
+    } else {
+      newest = span.start
+    }
+  }
+
+  released
+}
+
+// The first serial from `from` to `to` that may hold a kept sample, or else `to`.
+fn first_kept_page(clues: [Clue], from: Size, to: Size, released: Int) -> Size {
+  // A log with a page that it has never used hasn't come across the join.
+  floor = if clues.has(:empty(0)) { clues.size } else { 0 }
+  var first = to, has_earlier_samples = false
+  for serial in reverse from..to {
+    match clues[serial % clues.size] {
+      :text(span) if span.end.samples_begun() > released => {
+        (first, has_earlier_samples) = (serial, span.start.samples_begun() > released)
+      }
+      :ruined if has_earlier_samples and first == serial + 1 and serial >= floor => first = serial
+      else => {}
+    }
+  }
+
+  first
+}
