@@ -778,3 +778,18 @@ test "the first page after a release of everything is still reported, if it's lo
   destroy_state()
   expect read_range(pages + 2, 99) == Range { samples: [], lost: [pages + 2] }
 }
+
+test "a loss that an append has rebuilt doesn't hide a new one in its region" {
+  create("probe", 64)
+  append(full_page.repeat(64))
+  faults.destroy(first_log_page)
+  _ = patrol(1)
+  release(1)
+  append("a\n")
+  before = saved_state()
+  expect before.totals.rebuilt_pages == 1 and before.lost_pages[0] == 0
+
+  faults.destroy(first_log_page + 1)
+  expect contents().gaps == [Gap { first: 2, last: 2 }]
+  expect saved_state().schedule.heat[0] == before.schedule.heat[0] + 256 * errors_per_ruined_page
+}

@@ -190,13 +190,17 @@ fn Store.erase_leftovers(edit self, end: Size) {
 
   // If the last page is free, the ring comes back to it before `page_limit`.
   from = @state.log_size / chunk_capacity
-  for serial in from..min(
-    end + journal.max_pages,
-    min(@state.page_limit(), from + @state.log_pages),
-  ) {
+  lap_end = min(@state.page_limit(), from + @state.log_pages)
+  var regions_to_recount = Set<Region>()
+  for serial in from..min(end + journal.max_pages, lap_end) {
     (index, address) = (@state.index_of(serial), @state.address_of(serial))
     sound = @inspect(index) else {
-      if @state.is_free(index) { @rebuild_free_page(index) }
+      if not @state.is_free(index) { continue }
+      @rebuild_free_page(index)
+
+      // If a release freed it, it may still be counted as lost, where it would hide a new loss.
+      region = @state.region_of(index)
+      if @state.released > 0 and @state.lost_pages[region] > 0 { regions_to_recount.add(region) }
       continue
     }
 
@@ -211,6 +215,8 @@ fn Store.erase_leftovers(edit self, end: Size) {
   }
 
   if not @queued.is_empty() { @commit() }
+  for region in regions_to_recount { @visit(region) }
+  if not regions_to_recount.is_empty() { @commit() }
 }
 
 // The state has the last word on where the log ends, and on what's kept. A page can only hold more
