@@ -294,7 +294,7 @@ test "a mission loses nothing, and blames only what happened" (mission: Mission,
 }
 
 fn finishes(
-  command: fn() fails memory.Reset | io.Error | memory.WrongSize | NotAStore | LogFull,
+  command: fn() fails memory.Reset | io.Error | memory.WrongSize | NotAStore | LogFull | NoSuchSample,
 ) -> Bool {
   command() catch e {
     match e {
@@ -792,4 +792,149 @@ test "a loss that an append has rebuilt doesn't hide a new one in its region" {
   faults.destroy(first_log_page + 1)
   expect contents().gaps == [Gap { first: 2, last: 2 }]
   expect saved_state().schedule.heat[0] == before.schedule.heat[0] + 256 * errors_per_ruined_page
+}
+
+// The ticket's rules for room, on a tape that never ends.
+data Tape { samples: List<(Int, Text)> = [], end: Int = 0, released: Int = 0 }
+
+fn Tape.bytes_used(self) -> Int {
+  (start, _) = @samples.get(@released) else return 0
+  @end - start / chunk_capacity * chunk_capacity
+}
+
+fn Tape.append(edit self, lines: [Text]) {
+  if @released == @samples.size { @end = @end.round_up(chunk_capacity) }
+  for line in lines {
+    @samples.push((@end, line))
+    @end += line.size
+  }
+}
+
+fn Tape.range(self, from: Int, to: Int) -> Range {
+  numbered = List.filled_by(@samples.size, at => (at + 1, @samples[at].1))
+  Range {
+    samples: numbered.filter(((number, _)) => number > @released and from <= number <= to),
+    lost: [],
+  }
+}
+
+// Lines that take exactly this many bytes, and can't pass for another step's.
+fn lines_of(edit rng: random.Rng, step: Int, bytes: Int) -> List<Text> {
+  var lines = List<Text>(), left = bytes
+  while left > 0 {
+    size = if rng.chance(0.5) {
+      edge_sizes[rng.below(edge_sizes.size)]
+    } else {
+      1 + rng.below(3000)
+    }
+
+    lines.push("{"{step}.{lines.size};".repeat(size).first_bytes(min(size, left) - 1)}\n")
+    left -= min(size, left)
+  }
+
+  lines
+}
+
+// Often the whole range, since the bugs are at its end.
+fn up_to(edit rng: random.Rng, most: Int) -> Int {
+  if rng.chance(0.3) { most } else { rng.below(most + 1) }
+}
+
+test "a mission that wraps keeps just what the tape does, and blames only what happened" (
+  mission: Mission,
+  seed: Int,
+) {
+  set_time_limit(120s)
+  create("probe", 32)
+  Disk.garbles_torn_writes = true
+  var rng = random.new(seed), tape = Tape {}
+  for step in 0..12 {
+    room = 32 * chunk_capacity - tape.bytes_used()
+    expect append(line_of("x", room + 1)) fails LogFull { .. }
+
+    if mission.has_radiation { faults.flip_word_everywhere(step, seed +% step) }
+    if mission.has_power_cuts { Disk.power_loss_after = rng.below(300) }
+    cut = rng.below(if step % 2 == 0 { 150 } else { 16 }) * page.size + rng.below(page.size)
+    reset_after: Size? = if mission.has_resets { cut } else { none }
+
+    var next = tape, is_acknowledged = false
+    if step % 2 == 0 {
+      lines = lines_of(edit rng, step, up_to(edit rng, room))
+      next.append(lines)
+      is_acknowledged = finishes(() => append(lines.join(""), reset_after))
+    } else {
+      next.released += up_to(edit rng, tape.samples.size - tape.released)
+      is_acknowledged = finishes(() => release(next.released, reset_after))
+    }
+
+    if mission.has_power_cuts { Disk.restart(rng.below(1000)) }
+    state = saved_state()
+    if is_acknowledged or (state.samples, state.released) != (tape.samples.size, tape.released) {
+      tape = next
+    }
+
+    expect (state.samples, state.released) == (tape.samples.size, tape.released)
+    expect state.bytes_used() == tape.bytes_used()
+    from = 1 + rng.below(tape.samples.size + 1)
+    expect read_range(from, from + 3) == tape.range(from, from + 3)
+  }
+
+  totals = saved_state().totals
+  expect totals.rebuilt_pages == 0 and (totals.corrected_bits > 0) == mission.has_radiation
+  if not mission.has_resets and not mission.has_power_cuts {
+    expect totals.recovered_writes == 0 and totals.abandoned_writes == 0
+  }
+
+  expect read_range(1, 9999) == tape.range(1, 9999)
+  destroy_state()
+  expect saved_state().released <= tape.released
+  expect read_range(1, 9999) == Tape { ..tape, released: saved_state().released }.range(1, 9999)
+}
+
+// Pages are ruined anywhere, even between a reset and its recovery. The state goes too, at times
+// when no unacknowledged text is left and the log's last page is sound.
+test "whatever is ruined as the log wraps, a kept sample is right or is reported as lost" (
+  seed: Int,
+) {
+  set_time_limit(120s)
+  create("probe", 32)
+  var rng = random.new(seed), stored = List<Text>(), released = 0
+  for step in 0..12 {
+    before = saved_state()
+    readable = read_range(released + 1, 9999).samples
+    room = max(before.capacity() - before.bytes_used() - chunk_capacity, 0)
+    lines = lines_of(edit rng, step, up_to(edit rng, room))
+    last = released + up_to(edit rng, stored.size - released)
+    cut = rng.below(if step % 2 == 0 { 100 } else { 16 }) * page.size + rng.below(page.size)
+    is_acknowledged =
+      finishes(() => if step % 2 == 0 { append(lines.join(""), cut) } else { release(last, cut) })
+    is_journal_ruined = rng.chance(0.5)
+    if is_journal_ruined {
+      faults.destroy(layout.manifest + rng.below(1 + rng.below(30)))
+    }
+
+    is_state_lost = is_acknowledged and step % 2 == 0 and not lines.is_empty() and rng.chance(0.3)
+    if is_state_lost { destroy_state() }
+
+    state = saved_state()
+    if step % 2 == 0 and (is_acknowledged or state.samples > stored.size) { stored.append(lines) }
+    if step % 2 == 1 and (is_acknowledged or state.released != before.released) { released = last }
+
+    // A ruined page just after a full one may count as a sample, once the state is lost.
+    if is_state_lost and state.samples == stored.size + 1 { stored.push("never read") }
+    expect state.samples == stored.size
+    expect state.released == released or (is_state_lost and state.released < released)
+
+    found = read_range(1, 9999)
+    for (number, sample) in found.samples { expect sample == stored[number - 1] }
+    expect (found.samples.map(((number, _)) => number) + found.lost).sorted()
+      == List.filled_by(stored.size - state.released, at => state.released + at + 1)
+    if not is_journal_ruined {
+      expect readable.all(sample => sample.0 <= released or found.samples.has(sample))
+    }
+
+    release(released)
+    _ = patrol(1)
+    for _ in 0..rng.below(3) { faults.destroy(first_log_page + rng.below(32)) }
+  }
 }
