@@ -88,6 +88,8 @@ Rules 1 to 7 hold on a log that has wrapped, too.
   - Lost pages between the newest text and the oldest could belong to either end. The samples before
     the oldest text are then reported as lost, even if they were released. If the newest page is full,
     one more lost sample is counted after it, even if there never was one.
+  - The oldest kept samples may count as released if they were lost before they ever reached a page,
+    as a destroyed journal can cause.
 - **The unreported reset.** A second reset, early in the next boot, can erase the news of the first, so
   that a recovered append or release shows only as an abandoned write.
 - **A shortened file.** A memory file that has been cut short is refused, in case it's a bad copy.

@@ -40,7 +40,7 @@ pub fn state_from(clues: [Clue]) -> State {
 
   used_pages = log_size.ceil_div(chunk_capacity)
   lap_start = used_pages - log_pages
-  released = max(recorded, overwritten_samples(clues, lap_start))
+  released = max(recorded, overwritten_samples(clues, lap_start, text_pages))
   State {
     log_pages,
     log_size,
@@ -67,24 +67,25 @@ fn end_of_text(clues: [Clue], released: Int) -> (Size, Position) {
   }
 
   // No kept text is left. If there was any, it began just past a page that its append had emptied.
+  // Going on from such a page also spares its record of the releases for a whole lap.
   var next = clues.size
   for index, clue in clues {
-    if released > 0 and clue == :empty(released) and clues[(index + 1) % clues.size] is :ruined {
-      next = clues.size + index + 1
-    }
+    if released == 0 or clue != :empty(released) { continue }
+    next = clues.size + index + 1
+    if clues[next % clues.size] is :ruined { break }
   }
 
   (next * chunk_capacity, Position { samples: released })
 }
 
 // A page is only reused once it's free, so every sample that touched it before was released.
-fn overwritten_samples(clues: [Clue], lap_start: Size) -> Int {
+fn overwritten_samples(clues: [Clue], from: Size, to: Size) -> Int {
   var released = 0, newest = Position { samples: 0 }
-  for serial in lap_start..lap_start + clues.size {
+  for serial in from..to {
     :text(span) = clues[serial % clues.size] else continue
 
-    // What came just before the lap's first page was in the page where the log now ends.
-    if serial == lap_start { released = span.start.samples_begun() }
+    // What came just before this page was in the one that now has the newest text.
+    if serial == to - clues.size { released = span.start.samples_begun() }
 
     // Text that's out of order is an earlier lap's, which a destroyed journal failed to replace.
     if span.start < newest {
@@ -107,7 +108,10 @@ fn first_kept_page(clues: [Clue], from: Size, to: Size, released: Int) -> Size {
       :text(span) if span.end.samples_begun() > released => {
         (first, has_earlier_samples) = (serial, span.start.samples_begun() > released)
       }
-      :ruined if has_earlier_samples and first == serial + 1 and serial >= floor => first = serial
+      // A blank page may be one that a write never reached.
+      :ruined | :empty(0) if has_earlier_samples and first == serial + 1 and serial >= floor => {
+        first = serial
+      }
       else => {}
     }
   }

@@ -729,6 +729,26 @@ test "a kept sample whose page is lost along with the state is never taken for a
   expect append(full_page) fails LogFull { .. }
 }
 
+// The ruined page could be the log's oldest or its newest, so it's reported as both.
+test "a full log's oldest page isn't taken for released text when it's lost with the state" {
+  create("probe", 32)
+  append(full_page.repeat(32))
+  faults.destroy(first_log_page)
+  destroy_state()
+  expect saved_state().released == 0 and read_range(1, 99).lost == [1, 33]
+}
+
+// A destroyed slot leaves a page blank, and this puts one back in the same way.
+test "a kept sample whose page was never written stays lost, however often the state is" {
+  create("probe", 32)
+  append(full_page.repeat(2))
+  faults.overwrite(first_log_page, page.to_bytes(Page.blank(first_log_page).block))
+  destroy_state()
+  append(line_of("a", 32 * chunk_capacity - saved_state().bytes_used()))
+  destroy_state()
+  expect contents().gaps == [Gap { first: 1, last: 1 }]
+}
+
 test "a ruined page past the end of a log that hasn't wrapped is still free without the state" {
   create("probe", 32)
   append(full_page + "a\n")
@@ -765,6 +785,8 @@ test "the numbers outlive the state, even when no released text is left" {
 
   destroy_state()
   append("c\n")
+  expect read_range(1, 9) == Range { samples: [(3, "c\n")], lost: [] }
+  destroy_state()
   expect read_range(1, 9) == Range { samples: [(3, "c\n")], lost: [] }
 }
 
