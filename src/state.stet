@@ -70,6 +70,16 @@ pub fn State.address_of(self, serial: Size) -> page.Address {
 }
 
 pub fn State.is_free(self, index: Size) -> Bool {
+  // No page from the oldest kept one to the log's end is ever taken for a free one.
+  claim every serial in @first_page..@used_pages() {
+    if @index_of(serial) == index { not result }
+  }
+
+  // The rest of the lap is free.
+  claim every serial in @used_pages()..@page_limit() {
+    if @index_of(serial) == index { result }
+  }
+
   (index - @first_page).floor_mod(@log_pages) >= @used_pages() - @first_page
 }
 

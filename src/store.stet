@@ -34,6 +34,11 @@ pub type Store {
       }
   }
 
+  // Only a release gives up samples, or frees pages.
+  claim every method except [release] {
+    @state.released == old @state.released and @state.first_page == old @state.first_page
+  }
+
 // A commit always has room for the copies of the state.
 const max_queued = journal.max_pages - layout.state_copies.size
 

@@ -39,34 +39,70 @@ pub fn Store.append(edit self, lines: [u8]) {
   while done < lines.size {
     invariant done <= lines.size
       and end.samples == old @state.samples + lines[..done].count(byte => byte == '\n')
+    invariant if done < lines.size { serial * chunk_capacity == start + done }
 
     var chunk = Chunk { start: end }
     done += chunk.fill(lines[done..])
     end = chunk.end()
-    @queue(Page.new(@state.address_of(serial), chunk.to_payload()))
+    @queue_chunk(serial, chunk)
     serial += 1
     @state.written_pages = serial
   }
 
-  @queue(Page.new(@state.address_of(first_serial), first.to_payload()))
+  @queue_chunk(first_serial, first)
   @state.written_pages = serial
   @state.log_size = start + lines.size
   @state.samples = end.samples
   @commit()
 }
 
-// Gives up the samples from 1 to `last`, durably, and all of them or none. Their pages keep their
-// text until an append needs the room.
-pub fn Store.release(edit self, last: Int) {
-  if last > @state.samples { fail NoSuchSample { number: last } }
-  if last <= @state.released { return }
+fn Store.queue_chunk(edit self, serial: Size, chunk: Chunk) {
+  proved require @state.log_size / chunk_capacity <= serial < @state.page_limit()
+
+  // So new text never goes in a kept page, unless that's the one that the log ends in.
+  spec was = old @state
+  claim before Store.queue(_, written) {
+    every kept in was.first_page..was.used_pages() {
+      if written.address() == was.address_of(kept) {
+        kept == serial and kept == was.log_size / chunk_capacity
+      }
+    }
+  }
+
+  @queue(Page.new(@state.address_of(serial), chunk.to_payload()))
+}
+
+// Gives up the samples from 1 to `through`, durably, and all of them or none. Their pages keep
+// their text until an append needs the room.
+pub fn Store.release(edit self, through: Int) {
+  spec was = old @state
+  claim if through > was.samples { fails and @state == was }
+  claim if succeeds { @state.released == max(through, was.released) }
+  claim if succeeds and through > was.released { @is_saved() }
+
+  // It never renumbers a sample, and giving up the last one frees the whole log.
+  claim @state.samples == was.samples and @state.log_size == was.log_size
+  claim if succeeds and through == was.samples and through > was.released {
+    @state.bytes_used() == 0
+  }
+
+  // No commit saves part of a release, or frees pages without one.
+  claim before Store.commit(store) {
+    (store.state.released == was.released and store.state.first_page == was.first_page)
+      or (store.state.released == through
+        and last Store.first_page_after(_, _, _) returned found
+        and found == store.state.first_page)
+  }
+
+  if through > @state.samples { fail NoSuchSample { number: through } }
+  if through <= @state.released { return }
 
   var regions_with_losses = Set<Region>()
-  first_page = @first_page_after(last, edit regions_with_losses)
+  first_page = @first_page_after(through, edit regions_with_losses)
   @report_losses(regions_with_losses)
 
   @state.first_page = first_page
-  @state.released = last
+  @state.released = through
   @commit()
 }
 
@@ -158,6 +194,7 @@ fn Store.report_losses(edit self, regions: Set<Region>) {
 // last is full, lost or free.
 fn Store.open_chunk(edit self) -> (Size, Chunk) {
   claim @state.samples == old @state.samples and @state.log_size == old @state.log_size
+  claim if succeeds { result.0 >= @state.log_size / chunk_capacity }
   claim if succeeds {
     result.1.start.samples + result.1.text.count(byte => byte == '\n') == @state.samples
   }
@@ -193,9 +230,10 @@ fn Store.erase_leftovers(edit self, end: Size) {
   lap_end = min(@state.page_limit(), from + @state.log_pages)
   var regions_to_recount = Set<Region>()
   for serial in from..min(end + journal.max_pages, lap_end) {
-    (index, address) = (@state.index_of(serial), @state.address_of(serial))
+    index = @state.index_of(serial)
+    is_free = @state.is_free(index)
     sound = @inspect(index) else {
-      if not @state.is_free(index) { continue }
+      if not is_free { continue }
       @rebuild_free_page(index)
 
       // If a release freed it, it may still be counted as lost, where it would hide a new loss.
@@ -207,11 +245,15 @@ fn Store.erase_leftovers(edit self, end: Size) {
     var chunk = Chunk.from_payload(sound.payload()) else continue
     if serial >= @state.used_pages() and not chunk.goes_past(@state.released) { continue }
 
-    kept = if @state.is_free(index) { 0 } else { @state.log_size - serial * chunk_capacity }
+    kept = if is_free { 0 } else { @state.log_size - serial * chunk_capacity }
     if chunk.text.size <= kept { continue }
 
     chunk.text.truncate(kept)
-    @queue(if kept == 0 { @empty_page(address) } else { Page.new(address, chunk.to_payload()) })
+    if is_free {
+      @queue(@empty_page(@state.address_of(serial)))
+    } else {
+      @queue_chunk(serial, chunk)
+    }
   }
 
   if not @queued.is_empty() { @commit() }

@@ -134,6 +134,8 @@ fn Store.visit(edit self, region: Region) {
 }
 
 fn Store.rebuild_free_page(edit self, index: Size) {
+  proved require @state.is_free(index)
+
   address = first_log_page + index
   @queue(@empty_page(address))
   @note(:rebuilt(address))
