@@ -960,3 +960,19 @@ test "whatever is ruined as the log wraps, a kept sample is right or is reported
     for _ in 0..rng.below(3) { faults.destroy(first_log_page + rng.below(32)) }
   }
 }
+
+// A bisection of 64 pages reads page 32 first.
+test "damage that a release meets is reported, and heats its region just once" {
+  create("probe", 64)
+  append(full_page.repeat(64))
+  (address, is_ruined) = (first_log_page + 32, each(false, true))
+  if is_ruined { faults.destroy(address) } else { faults.flip(address, 7) }
+
+  var store = open("probe")
+  store.release(3)
+  expect store.take_findings() == [if is_ruined { :lost(address) } else { :corrected(address, 1) }]
+  _ = take store
+
+  _ = contents()
+  expect saved_state().schedule.heat[16] == 256 * if is_ruined { errors_per_ruined_page } else { 1 }
+}

@@ -78,7 +78,7 @@ pub fn Store.patrol(edit self) -> List<Region> {
 }
 
 // Repairs the region's pages, and reports those that are lost. Only their count tells a new loss
-// from an old one, so `read` and `append` come here too when they meet one.
+// from an old one, so the other commands come here too when they meet one.
 fn Store.visit(edit self, region: Region) {
   spec was = old @state
   claim if succeeds {
