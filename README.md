@@ -9,6 +9,8 @@ radiation damage apart from a write that a reset interrupted.
   reset could have torn, and any other damage is radiation.
 - **The patrol** divides the log into 32 regions. Each round visits two in a fixed sweep, and up to
   two more where errors have been found lately.
+- **The log** is a ring. Once samples have been sent home and released, appends reuse their pages.
+  A sample keeps its number for good.
 
 ## Try it
 
@@ -24,6 +26,9 @@ radiation damage apart from a write that a reset interrupted.
     echo 'flux 0.03' | ./mend append probe --reset-after 7500   # a reset tears that page
     ./mend read probe                        # reset: recovered an interrupted write from the journal
 
+    ./mend read probe -n --from 1 --to 2     # send these home
+    ./mend release probe 2                   # released 2 samples, 1 kept
+
     ./mend irradiate probe --flips 40 --seed 1
     ./mend patrol probe                      # 16 rounds, which visit every page
     ./mend flip probe 64 300 364             # two flips in one code word
@@ -36,18 +41,21 @@ strike the journal between a reset and its recovery. `--help` lists the options.
 | Exit code | Meaning |
 |-|-|
 | 0 | Done, even if something had to be mended |
-| 1 | `read` found samples missing, or `patrol` found a page beyond repair |
-| 2 | A wrong command line, a file that isn't a store, or a failure of the disk |
+| 1 | `read` found kept samples missing from its range, or `patrol` found a page beyond repair |
+| 2 | A wrong command line, a `release` past the newest sample, a file that isn't a store, or a failure of the disk |
 | 3 | The log is full, and nothing was appended |
 | 4 | The simulated reset happened |
 | 101 | Standard output couldn't be written, or there's a bug |
 
 An `append` that ends with 2, 4 or 101 may still have stored its samples. The count that `status`
-prints tells whether it did, and the messages about resets don't.
+prints tells whether it did, and the messages about resets don't. The same goes for a `release`, which
+is safe to repeat.
 
 A store is a folder with one file, `memory`. Pages 0 and 63 are copies of the state, 1 and 2 are the
 journal's flags, 3 to 62 are its scratch area, and the log starts at 64. src/store.stet is the engine,
-and src/page.stet and src/journal.stet begin with the format and the protocol.
+and src/page.stet and src/journal.stet begin with the format and the protocol. Stores from before
+`release` existed open as they are, but that older program refuses one that this has written to.
+NOTES.md has the rules for room, and the known limits.
 
 ## What's proved
 
@@ -75,6 +83,15 @@ model assumes:
   reset in its next lowering cuts that write short and doesn't garble it. `--reset-after` never garbles.
 - A sync that returns has saved the writes before it, and `init` writes the memory that it's given.
 
+**Releasing and reusing room**
+- A release is only acknowledged once a commit has saved it, unless it had nothing new to give up. No
+  commit saves part of one, and it changes neither the count of samples nor the log's end. Giving up
+  the last kept sample brings `bytes used` to 0.
+- None of the store's other methods releases a sample or frees a page.
+- An append's text only goes in a free page or the one that the log ends in, however often the log
+  has wrapped, and only a free page of the log is rebuilt. Here "free" is by the state's record of the
+  oldest kept page. Finding that page is only tested.
+
 **Telling the two apart**
 - With no radiation, two resets in a row that cut writes of one flag short are never read as flips. If
   the second undoes a raising, that relies on the other flag showing a reset, which is only tested.
@@ -99,14 +116,20 @@ Most of these are about calls that end, and don't say that a command succeeds or
 
 - That the engine recovers before it does anything else, and puts the right pages in its commits. So
   it's only tested that an append's text reads back, and that one of several commits is undone whole.
-- That a recovery rewrites the journal's flipped pages, and that `read` and `append` save their repairs.
+- That a release frees just the pages that no kept sample touches, that an append which fits in the
+  rest is taken, and that old text in a reused page is never read. Missions that wrap compare the
+  store with a simple model, through resets and power cuts.
+- That `read` prints just the kept samples in its range, and that it and `release` read few pages.
+  test/wrap.sh runs them on a 200 MB log.
+- That a recovery rewrites the journal's flipped pages, and that `read`, `release` and `append` save their
+  repairs.
 - That what's found is printed and added to the totals. A reset in the same boot can prevent both.
 - That three or more resets in a row aren't blamed on radiation.
-- That a page beyond repair heats its region, that the damage which `read` and `append` meet does too,
+- That a page beyond repair heats its region, that the damage which those commands meet does too,
   and that the saved schedule is the next boot's.
 - Damage beyond the model: a lost page costs only its own samples, a ruined journal gives no wrong
-  sample and takes back no finished write, and the log outlives every page before it. NOTES.md says
-  what can go wrong once both copies of the state are lost.
+  sample and takes back no finished write, and the log outlives every page before it, wherever it has
+  wrapped. NOTES.md says what can go wrong once both copies of the state are lost.
 - The file beneath the model. The tests simulate power cuts, kills, failing disks and two commands at
   once, and test/mission.sh kills the real program.
 
