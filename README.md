@@ -88,9 +88,9 @@ model assumes:
   commit saves part of one, and it changes neither the count of samples nor the log's end. Giving up
   the last kept sample brings `bytes used` to 0.
 - None of the store's other methods releases a sample or frees a page.
-- An append's text only goes in a free page or the one that the log ends in, however often the log
-  has wrapped, and only a free page of the log is rebuilt. Here "free" is by the state's record of the
-  oldest kept page. Finding that page is only tested.
+- The function that writes an append's text only puts it in a free page or the one that the log ends
+  in, however often the log has wrapped. The one that rebuilds log pages is only given free ones. Here
+  "free" is by the state's record of the oldest kept page. Finding that page is only tested.
 
 **Telling the two apart**
 - With no radiation, two resets in a row that cut writes of one flag short are never read as flips. If
