@@ -1,7 +1,10 @@
 # Notes
 
 ## Open questions
-None. The owner has settled the earlier ones, which are now among the rules and limits below.
+- **Should `read --from A --release` be able to leave kept samples before A?** For now it's refused. The
+  log only gives up its oldest samples, so releasing that range would drop earlier ones that were never
+  printed, against rule 8. Allowing it means recording holes in the state, which would change `read`,
+  `release` and `status`, and would free no room until the earlier samples went too.
 
 ## Rules that must always hold
 1. One flipped bit per code word is always corrected, including in the journal.
@@ -14,6 +17,9 @@ None. The owner has settled the earlier ones, which are now among the rules and 
 8. A sample that I haven't released is never overwritten, dropped or renumbered, however often the log
    wraps and wherever resets fall. Old text in a reused page is never read as a newer sample.
 9. A release happens whole or not at all, and one that was acknowledged survives any reset.
+10. Without `--release`, `read` releases nothing.
+11. When `read --release` succeeds, its standard output is exactly what the same `read` would have
+    printed without the option.
 
 Rules 1 to 7 hold on a log that has wrapped, too.
 
@@ -33,7 +39,12 @@ Rules 1 to 7 hold on a log that has wrapped, too.
 - `read` prints the kept samples from `--from` to `--to`, both included. It names the released ones in
   that range on standard error, which isn't a failure. Only lost samples that are kept and in the
   range are reported, and give exit code 1.
-- Reading or releasing a few samples doesn't read the whole log.
+- `read --release` gives up the kept samples in its range, lost ones included, and no others. If the
+  range has a kept sample and there's another before it, even a lost one, the command is refused with
+  exit code 2. A range with none, such as one past the newest sample, releases nothing and succeeds.
+- It releases only once the whole range has been written out and its lost samples named. So a reset or
+  a failure to write before then releases nothing. Its last line on standard error is `release`'s.
+- Reading or releasing a few samples, or both at once, doesn't read the whole log.
 - Stores from before `release` existed open, and can be released from.
 
 ### Damage
@@ -92,5 +103,8 @@ Rules 1 to 7 hold on a log that has wrapped, too.
     as a destroyed journal can cause.
 - **The unreported reset.** A second reset, early in the next boot, can erase the news of the first, so
   that a recovered append or release shows only as an abandoned write.
+- **Output that's written but not received.** `read --release` can't see past its standard output. If
+  a pipe takes the samples and its reader then dies, or a file takes them and the power fails before
+  it's synced, they're still released.
 - **A shortened file.** A memory file that has been cut short is refused, in case it's a bad copy.
   Padding it with zeros to its old size makes the remaining samples readable.
