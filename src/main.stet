@@ -55,6 +55,7 @@ data Read {
   numbered: Bool,          // put each sample's number and a tab before it
   from: SampleNumber = 1,  // the first sample to print
   to: Int?,                // the last sample to print, if not the newest
+  release: Bool,           // then give up these samples, which must be the oldest that are kept
 } where (to else from) >= from, "--to is before --from"
 
 data Patrol {
@@ -90,6 +91,9 @@ table Exit      | code: u8 {
 // There's more on standard input than the whole memory holds.
 type InputTooLarge {}
 
+// Releasing the range would give up these earlier samples too.
+data EarlierSamplesKept { samples: Gap }
+
 fn main() -> u8 {
   options = cli.read<Options>("mend") catch e { return cli.report(e) }
   exit = run(options) catch e {
@@ -101,6 +105,10 @@ fn main() -> u8 {
       radiation.NoSuchPage(asked) =>
         stop(:trouble, "there's no page {asked.address} in a memory of {asked.page_count} pages")
       store.NoSuchSample(asked) => stop(:trouble, "there's no sample {asked.number}")
+      EarlierSamplesKept(earlier) => {
+        kept = describe(earlier.samples, "is still kept", "are still kept")
+        stop(:trouble, "--release must start at the oldest kept sample: {kept} before --from")
+      }
       InputTooLarge(_) => stop(:log_full, "the log is full: the input is larger than the memory")
       store.LogFull(full) => stop(
         :log_full,
@@ -188,15 +196,21 @@ fn release(folder: Path, reset_after: Size?, last: Int) -> Exit {
   with_store(folder, reset_after, (edit opened) => {
     before = opened.state.released
     opened.release(last)
-    given_up = opened.state.released - before
-    kept = opened.state.samples - opened.state.released
-    Console.print("released {given_up.with_noun("sample", "samples")}, {kept.with_commas()} kept")
+    Console.print(describe_release(before, opened.state))
     :ok
   })
 }
 
+fn describe_release(released_before: Int, state: State) -> Text {
+  (given_up, kept) = (state.released - released_before, state.samples - state.released)
+  "released {given_up.with_noun("sample", "samples")}, {kept.with_commas()} kept"
+}
+
 fn print_samples(folder: Path, reset_after: Size?, read: Read) -> Exit {
   with_store(folder, reset_after, (edit opened) => {
+    // A refusal has to come before any sample is printed.
+    release_through: Int? = if read.release { release_end(read, opened.state) } else { none }
+
     var gaps = List<Gap>()
     io.with_stdout(add => {
       gaps = opened.read((number, sample) => {
@@ -206,7 +220,8 @@ fn print_samples(folder: Path, reset_after: Size?, read: Read) -> Exit {
       }, read.from, read.to)
     })
 
-    warn(opened.take_findings())
+    found = opened.take_findings()
+    warn(found)
     released = Gap {
       first: read.from,
       last: min(read.to else Int.max_value(), opened.state.released),
@@ -217,8 +232,29 @@ fn print_samples(folder: Path, reset_after: Size?, read: Read) -> Exit {
     }
 
     for gap in gaps { io.print_error(describe(gap, "is lost", "are lost")) }
+    if release_through is some(last) { release_printed(edit opened, last, found) }
     if gaps.is_empty() { :ok } else { :beyond_repair }
   })
+}
+
+// Returns the N of the `release` that gives up the kept samples in the range, and no others.
+fn release_end(read: Read, state: State) -> Int {
+  last = min(read.to else state.samples, state.samples)
+  if last < read.from { return 0 }
+
+  earlier = Gap { first: state.released + 1, last: read.from - 1 }
+  if earlier.first <= earlier.last { fail EarlierSamplesKept { samples: earlier } }
+  last
+}
+
+// The release may meet a lost page that the read has already reported, which isn't named again.
+fn release_printed(edit opened: Store, last: Int, reported: [Finding]) {
+  before = opened.state.released
+  opened.release(last)
+
+  named = Set.of(reported)
+  warn(opened.take_findings().filter(finding => not named.has(finding)))
+  io.print_error(describe_release(before, opened.state))
 }
 
 fn describe(gap: Gap, singular: Str, plural: Str) -> Text {

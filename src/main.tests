@@ -292,3 +292,114 @@ test "released room is reused, and a sample may span the join" with scenarios {
       """
   })
 }
+
+test "read --release prints its range and gives it up, and can be repeated" with scenarios {
+  with_probe(() => {
+    _ = run_command("append probe", input: "flux\ngas\nrock\n")
+    expect run_command("read probe --to 2 --release")
+      == CommandResult { stdout: "ice\ndust\n", stderr: "released 2 samples, 3 kept\n" }
+    expect run_command("read probe --to 2 --release")
+      == CommandResult { stderr: "samples 1 to 2 were released\nreleased 0 samples, 3 kept\n" }
+
+    backwards = run_command("read probe --from 3 --to 2 --release")
+    expect backwards.exit_code == 2 and backwards.stdout == ""
+    expect backwards.stderr.contains("--to is before --from")
+
+    rest = "3\tflux\n4\tgas\n5\trock\n"
+    expect run_command("read probe -n")
+      == CommandResult { stdout: rest, stderr: "samples 1 to 2 were released\n" }
+    expect run_command("read probe -n --from 3 --to 99 --release")
+      == CommandResult { stdout: rest, stderr: "released 3 samples, 0 kept\n" }
+    expect run_command("status probe").stdout == """
+      samples: 5
+      released: 5
+      bytes used: 0 of 29696
+      patrol rounds: 0
+      corrected bits: 0
+      recovered writes: 0
+      abandoned writes: 0
+      rebuilt pages: 0
+      pages beyond repair: 0
+
+      """
+  })
+}
+
+test "read --release never gives up a sample before its range" with scenarios {
+  with_probe(() => {
+    _ = run_command("append probe", input: "rock\n")
+    before = read_file_bytes("probe/memory")
+    refusal = "mend: --release must start at the oldest kept sample"
+    expect run_command("read probe --from 2 --to 2 --release")
+      == CommandResult { exit_code: 2, stderr: "{refusal}: sample 1 is still kept before --from\n" }
+
+    expect run_command("read probe --from 3 --release") == CommandResult {
+      exit_code: 2,
+      stderr: "{refusal}: samples 1 to 2 are still kept before --from\n",
+    }
+
+    for range in ["--from 4", "--from 4 --to 99", "--from {Int.max_value()}"] {
+      expect run_command("read probe {range} --release")
+        == CommandResult { stderr: "released 0 samples, 3 kept\n" }
+    }
+
+    expect read_file_bytes("probe/memory") == before
+  })
+}
+
+test "read --release reports lost samples as read does, and gives them up too" with scenarios {
+  with_probe(() => {
+    flip_bits(64, [300, 364])
+    _ = run_command("append probe", input: "rock\ngas\n")
+    expect run_command("read probe --from 3 --release").exit_code == 2
+    expect run_command("read probe --to 1 --release") == CommandResult {
+      exit_code: 1,
+      stderr: "page 64: beyond repair\nsample 1 is lost\nreleased 1 sample, 3 kept\n",
+    }
+
+    expect run_command("read probe -n --to 3 --release") == CommandResult {
+      exit_code: 1,
+      stdout: "3\trock\n",
+      stderr: """
+        page 64: beyond repair
+        sample 1 was released
+        sample 2 is lost
+        released 2 samples, 1 kept
+
+        """,
+    }
+
+    expect run_command("read probe --from 4") == CommandResult { stdout: "gas\n" }
+  })
+}
+
+// Each sample fills a page, and the release's bisection starts in the middle of the log.
+test "damage that only the release meets is reported before its last line" with scenarios {
+  with_probe(() => {
+    _ = run_command("release probe 2")
+    line = "x".repeat(927) + "\n"
+    _ = run_command("append probe", input: line.repeat(20))
+    (bits, finding) = each((1, "corrected 1 bit"), (2, "beyond repair"))
+    flip_bits(75, [300, 364][..bits])
+    expect run_command("read probe --from 3 --to 3 --release")
+      == CommandResult { stdout: line, stderr: "page 75: {finding}\nreleased 1 sample, 19 kept\n" }
+  })
+}
+
+test "read --release makes room in a full log, and follows it across the join" with scenarios {
+  with_probe(() => {
+    filler = "x".repeat(29_686) + "\n"
+    _ = run_command("append probe", input: filler)
+    expect run_command("append probe", input: "\n").exit_code == 3
+    expect run_command("read probe --release")
+      == CommandResult { stdout: "ice\ndust\n" + filler, stderr: "released 3 samples, 0 kept\n" }
+
+    // The second of these samples spans the join.
+    for turn in 0..3 {
+      line = "{turn}".repeat(19_999) + "\n"
+      expect run_command("append probe", input: line).exit_code == 0
+      expect run_command("read probe --from {4 + turn} --release")
+        == CommandResult { stdout: line, stderr: "released 1 sample, 0 kept\n" }
+    }
+  })
+}
