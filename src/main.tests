@@ -403,3 +403,88 @@ test "read --release makes room in a full log, and follows it across the join" w
     }
   })
 }
+
+// The model is a count of the released samples. A plain read says what there is to print.
+test "read --release prints what read does, and gives up just that" with scenarios {
+  with_probe(() => {
+    _ = run_command("append probe", input: "rock\n")
+    (released, from, to) = (each(0..=3), each(1..=4), each(0..=4))
+    _ = run_command("release probe {released}")
+    command = "read probe -n --from {from}" + if to == 0 { "" } else { " --to {to}" }
+    plain = run_command(command)
+    taken = run_command("{command} --release")
+
+    printed = plain.stdout.lines().size
+    skips_kept = printed > 0 and not plain.stdout.starts_with("{released + 1}\t")
+    is_refused = plain.exit_code == 2 or skips_kept
+    if is_refused {
+      expect taken.exit_code == 2 and taken.stdout == ""
+    } else {
+      given_up = printed.with_noun("sample", "samples")
+      summary = "released {given_up}, {3 - released - printed} kept\n"
+      expect taken == CommandResult { stdout: plain.stdout, stderr: plain.stderr + summary }
+    }
+
+    gone = if is_refused { released } else { released + printed }
+    expect run_command("read probe").stdout == ["ice\n", "dust\n", "rock\n"][gone..].join("")
+  })
+}
+
+// The read's repair writes 12 pages. The release writes 10, and raises its applying flag with the
+// sixth.
+test "a reset in read --release gives up all of its range or none, and only once it's printed"
+    with scenarios {
+  with_probe(() => {
+    _ = run_command("append probe", input: "rock\n")
+    flip_bits(64, [300])
+    pages_written = each(0..=22)
+    taken = run_command("read probe --to 2 --release --reset-after {pages_written * page.size}")
+    expect taken.exit_code == if pages_written < 22 { 4 } else { 0 }
+    expect taken.stderr.contains("released") == (pages_written == 22)
+    if pages_written >= 12 { expect taken.stdout == "ice\ndust\n" }
+    expect run_command("read probe").stdout
+      == if pages_written < 18 { "ice\ndust\nrock\n" } else { "rock\n" }
+  })
+}
+
+test "lost samples are named before a reset can hide that they were given up" with scenarios {
+  with_probe(() => {
+    flip_bits(64, [300, 364])
+    expect run_command("read probe --release --reset-after {19 * page.size}") == CommandResult {
+      exit_code: 4,
+      stderr: "page 64: beyond repair\nsamples 1 to 2 are lost\nmend: the computer reset\n",
+    }
+
+    expect run_command("status probe").stdout.starts_with("samples: 2\nreleased: 2\n")
+  })
+}
+
+test "whatever fails in read --release, each sample has been printed or is still kept"
+    with scenarios {
+  set_time_limit(120s)
+  with_probe(() => {
+    _ = run_command("append probe", input: "rock\n")
+    flip_bits(64, [300])
+    var taken = CommandResult {}
+    simulate(() => { taken = run_command("read probe --to 2 --release") })
+
+    kept = run_command("read probe").stdout
+    if kept == "rock\n" {
+      expect taken.stdout == "ice\ndust\n"
+    } else {
+      expect kept == "ice\ndust\nrock\n" and taken.exit_code != 0
+    }
+  })
+}
+
+test "read --release gives up nothing that another command adds or takes meanwhile" with scenarios {
+  set_time_limit(120s)
+  with_probe(
+    () => check_concurrent(
+      "read probe --release",
+      each("append probe", "read probe --release", "release probe 1"),
+      reads: ["read probe -n"],
+      second_input: "gas\n",
+    )
+  )
+}

@@ -25,6 +25,21 @@ expect_exit 0 "$PROGRAM" append probe < in
 expect_exit 0 "$PROGRAM" read probe
 cmp in out
 
+# Samples that can't be written out aren't released.
+expect_exit 2 sh -c '"$PROGRAM" read probe --release > /dev/full'
+expect_exit 2 sh -c '"$PROGRAM" read probe --release >&-'
+expect_exit 0 "$PROGRAM" read probe --release
+cmp in out
+expect_text err 'released 2 samples, 0 kept'
+
+# Nor are they when the reader leaves early. These are far more than a pipe holds.
+seq 500000 > in
+expect_exit 0 "$PROGRAM" init large --pages 4096
+expect_exit 0 "$PROGRAM" append large < in
+"$PROGRAM" read large --release 2> err | head -n 1 > /dev/null
+expect_exit 0 "$PROGRAM" read large
+cmp in out
+
 expect_exit 2 "$PROGRAM" read missing
 expect_text err 'no such file or folder'
 
@@ -43,3 +58,5 @@ expect_exit 0 "$PROGRAM" read shared
 
 expect_exit 0 "$PROGRAM" --help
 expect_text out usage
+expect_exit 0 "$PROGRAM" read --help
+expect_text out --release

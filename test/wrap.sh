@@ -18,7 +18,20 @@ samples 1000000 1000002 | cmp - out
 samples 1000003 4500000 > kept
 "$PROGRAM" read probe | cmp - kept
 
+# Taking a few samples doesn't find that page's flip either.
+"$PROGRAM" flip probe 200000 300
+"$PROGRAM" read probe --from 1000003 --to 1000005 --release > out 2> findings
+samples 1000003 1000005 | cmp - out
+[ "$(cat findings)" = 'released 3 samples, 3,499,995 kept' ]
+
 "$PROGRAM" flip probe 0 300 364
 "$PROGRAM" flip probe 63 300 364
 "$PROGRAM" read probe --from 1000003 > out
 cmp kept out
+
+# One command takes the whole log, with any released samples that the salvage counts as kept again.
+released=$("$PROGRAM" status probe | sed -n 's/^released: //p')
+"$PROGRAM" read probe --release > out 2> findings
+samples "$((released + 1))" 4500000 | cmp - out
+"$PROGRAM" status probe > status
+grep -q '^bytes used: 0 ' status
