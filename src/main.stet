@@ -58,6 +58,8 @@ data Read {
   release: Bool,           // then give up these samples, which must be the oldest that are kept
 } where (to else from) >= from, "--to is before --from"
 
+spec fn Read.has(self, number: Int) -> Bool { @from <= number <= (@to else number) }
+
 data Patrol {
   rounds: Size = schedule.sweep_rounds,  // how many rounds to run. Any 16 in a row visit every page
 }
@@ -207,8 +209,18 @@ fn describe_release(released_before: Int, state: State) -> Text {
 }
 
 fn print_samples(folder: Path, reset_after: Size?, read: Read) -> Exit {
+  claim if not read.release { Store.release never called }
+
+  // Nothing is given up until the output has been written, and then nothing outside the range.
+  claim before Store.release(opened, last) {
+    io.with_stdout returned _
+      and every number in opened.state.released + 1..=last { read.has(number) }
+  }
+
+  // A refusal comes before any sample is printed.
+  claim before io.with_stdout(_) { not read.release or release_end returned _ }
+
   with_store(folder, reset_after, (edit opened) => {
-    // A refusal has to come before any sample is printed.
     release_through: Int? = if read.release { release_end(read, opened.state) } else { none }
 
     var gaps = List<Gap>()
@@ -239,6 +251,15 @@ fn print_samples(folder: Path, reset_after: Size?, read: Read) -> Exit {
 
 // Returns the N of the `release` that gives up the kept samples in the range, and no others.
 fn release_end(read: Read, state: State) -> Int {
+  claim if succeeds {
+    result <= state.samples and every number in state.released + 1..=state.samples {
+      (number <= result) == read.has(number)
+    }
+  }
+
+  // It only refuses a range that has a kept sample, but not the oldest.
+  claim if fails { state.released + 1 < read.from <= state.samples }
+
   last = min(read.to else state.samples, state.samples)
   if last < read.from { return 0 }
 
