@@ -28,28 +28,36 @@ radiation damage apart from a write that a reset interrupted.
 
     ./mend read probe -n --from 1 --to 2     # send these home
     ./mend release probe 2                   # released 2 samples, 1 kept
+    ./mend read probe --release              # or both at once: flux 0.03, released 1 sample, 0 kept
+    echo 'gas 4' | ./mend append probe
 
     ./mend irradiate probe --flips 40 --seed 1
     ./mend patrol probe                      # 16 rounds, which visit every page
-    ./mend flip probe 64 300 364             # two flips in one code word
-    ./mend patrol probe                      # page 64: beyond repair
+    ./mend flip probe 65 300 364             # two flips in one code word
+    ./mend patrol probe                      # page 65: beyond repair
     ./mend status probe
 
 Each run is one boot of the probe, and begins by recovering. `flip` and `irradiate` don't, so they can
 strike the journal between a reset and its recovery. `--help` lists the options.
 
+`read --release` prints what `read` would, and then gives up the samples in its range, lost ones
+included. Its last line on standard error says how many. The log gives up its oldest samples first, so
+it's refused if `--from` would skip a kept sample to reach another. Samples count as sent once standard
+output has taken them, so if the radio may fail after that, use `read` and then `release`.
+
 | Exit code | Meaning |
 |-|-|
 | 0 | Done, even if something had to be mended |
 | 1 | `read` found kept samples missing from its range, or `patrol` found a page beyond repair |
-| 2 | A wrong command line, a `release` past the newest sample, a file that isn't a store, or a failure of the disk |
+| 2 | A wrong command line, a `release` past the newest sample, a `read --release` that skips kept samples, a file that isn't a store, a failure of the disk, or samples that `read` couldn't write out |
 | 3 | The log is full, and nothing was appended |
 | 4 | The simulated reset happened |
-| 101 | Standard output couldn't be written, or there's a bug |
+| 101 | Another command's output couldn't be written, or there's a bug |
 
 An `append` that ends with 2, 4 or 101 may still have stored its samples. The count that `status`
 prints tells whether it did, and the messages about resets don't. The same goes for a `release`, which
-is safe to repeat.
+is safe to repeat. A `read --release` that ends with 2 or 4 may also have released its range, but only
+after printing all of it, so keep that output.
 
 A store is a folder with one file, `memory`. Pages 0 and 63 are copies of the state, 1 and 2 are the
 journal's flags, 3 to 62 are its scratch area, and the log starts at 64. src/store.stet is the engine,
@@ -91,6 +99,9 @@ model assumes:
 - The function that writes an append's text only puts it in a free page or the one that the log ends
   in, however often the log has wrapped. The one that rebuilds log pages is only given free ones. Here
   "free" is by the state's record of the oldest kept page. Finding that page is only tested.
+- `read` releases nothing without `--release`. With it, it releases nothing until its output has been
+  written without a failure, and no sample outside its range. If it's refused for skipping kept
+  samples, it prints no sample and releases nothing.
 
 **Telling the two apart**
 - With no radiation, two resets in a row that cut writes of one flag short are never read as flips. If
@@ -121,6 +132,8 @@ Most of these are about calls that end, and don't say that a command succeeds or
   store with a simple model, through resets and power cuts.
 - That `read` prints just the kept samples in its range, and that it and `release` read few pages.
   test/wrap.sh runs them on a 200 MB log.
+- That `read --release` prints what `read` does, names the lost samples before it gives them up, and
+  goes on to release its whole range. test/run.sh tries it with a full disk and a closed pipe.
 - That a recovery rewrites the journal's flipped pages, and that `read`, `release` and `append` save their
   repairs.
 - That what's found is printed and added to the totals. A reset in the same boot can prevent both.

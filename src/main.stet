@@ -37,7 +37,7 @@ data Options {
 type Command =
   | init(store: cli.File, Init)  // make an empty store in this folder
   | append(store: cli.File)  // store each line of standard input as a sample, all or none
-  | read(store: cli.File, Read)  // print the samples
+  | read(store: cli.File, Read)  // print the samples, and with --release give them up
   | release(store: cli.File, n: Count)  // give up samples 1 to N, so that their room can be reused
   | patrol(store: cli.File, Patrol)  // visit regions of the log, and repair their pages
   | status(store: cli.File)  // print the totals, and the regions that have had errors

@@ -58,5 +58,6 @@ expect_exit 0 "$PROGRAM" read shared
 
 expect_exit 0 "$PROGRAM" --help
 expect_text out usage
+expect_text out --release
 expect_exit 0 "$PROGRAM" read --help
 expect_text out --release
