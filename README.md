@@ -67,61 +67,70 @@ NOTES.md has the rules for room, and the known limits.
 
 ## What's proved
 
+A *commit* is a group of pages that the journal writes together. The *state* is the page that records
+where the log ends and what's released. Each of the journal's two *flags* is a page that's either raised
+or lowered, and a page is *torn* if a reset came while it was being written.
+
 **Flipped bits**
 - A page with at most one flipped bit in each code word is mended to exactly the page that was
   written, wherever the flips are. That covers the log, the state and the journal's scratch area.
-  A page's address, its payload and the chunk of samples in it read back from its bytes.
+  What's put in a page reads back from its bytes.
 - That many flips never change what either of the journal's flags says, and never go unnoticed.
 
 **Resets**
 - Wherever a reset or a failure of the disk stops a commit, recovery leaves all of its pages or none,
-  and changes no other page outside the journal. A commit that returned is never taken back.
+  and changes no other page outside the journal. A commit that finished is never taken back.
 - That holds however many resets stop the recovery too, with flips in the journal between them. A
-  recovery that returns leaves no page outside the journal torn, and reports no scratch page as
-  lost. So a reset in a commit that rewrites a page as it was leaves that page as it was.
+  recovery that finishes leaves no page outside the journal torn, and reports no scratch page as lost.
+- So a reset never makes a page worse while the page is being rewritten with its correct contents.
 - The engine writes only through the journal. An append is only acknowledged once a commit has saved
   a state that counts each of its lines.
 
-These proofs are of the journal's real code, on the memory that src/model.stet describes. There a
-reset can leave every page that hasn't been synced in any state at all. The proofs stop at what that
-model assumes:
-- Radiation flips at most one bit in each code word of a page, until the page is next written whole.
-- A reset in the rewriting of a raised flag doesn't leave it looking lowered.
-- If a boot has seen the applying flag within 64 bits of lowered, and flips then take it past 64, a
-  reset in its next lowering cuts that write short and doesn't garble it. `--reset-after` never garbles.
-- A sync that returns has saved the writes before it, and `init` writes the memory that it's given.
-
 **Releasing and reusing room**
-- A release is only acknowledged once a commit has saved it, unless it had nothing new to give up. No
-  commit saves part of one, and it changes neither the count of samples nor the log's end. Giving up
-  the last kept sample brings `bytes used` to 0.
-- None of the store's other methods releases a sample or frees a page.
-- The function that writes an append's text only puts it in a free page or the one that the log ends
-  in, however often the log has wrapped. The one that rebuilds log pages is only given free ones. Here
-  "free" is by the state's record of the oldest kept page. Finding that page is only tested.
-- `read` releases nothing without `--release`. With it, it releases nothing until its output has been
-  written without a failure, and no sample outside its range. If it's refused for skipping kept
-  samples, it prints no sample and releases nothing.
+- A release is saved whole or not at all, and changes neither the count of samples nor the log's end.
+  Giving up the last kept sample brings `bytes used` to 0.
+- `release` only answers once a commit has saved the release, unless it had nothing new to give up.
+  For the last line of `read --release`, that's only tested.
+- Appending, patrolling and a plain `read` release no sample and free no page.
+- `read --release` releases nothing until standard output has been written without a failure, and no
+  sample outside its range. If it's refused for skipping kept samples, it prints no sample and releases
+  nothing. That the output has every sample that's given up is only tested.
+- An append's text only goes in a free page or the one that the log ends in, however often the log has
+  wrapped, and only free log pages are rebuilt. That's proved of the two functions that do those jobs,
+  and takes the state's word for which pages are free. It's only tested that the state is right about
+  that, and that erasing an interrupted append's leftover text spares the kept samples.
 
-**Telling the two apart**
+**Telling resets from radiation**
 - With no radiation, two resets in a row that cut writes of one flag short are never read as flips. If
   the second undoes a raising, that relies on the other flag showing a reset, which is only tested.
 - If one reset cuts a flag's write short and radiation then hits it, no more bits are counted than
   were flipped, unless one flip per code word could have left the very same bits by itself.
 - Bits that recovery reports as corrected in the scratch area were flipped, and are counted exactly.
-- A recovery that finishes finds any reset that left a flag raised. It doesn't take flips in an idle
-  journal for one, unless all that they did to a flag was to turn whole bytes into the raised image's.
+- A recovery that finishes finds any reset that left a flag fully raised. It doesn't take flips in an
+  idle journal for a reset, unless they've only turned whole bytes of a flag into a raised flag's.
 
 **The patrol**
 - The schedule never lets a region miss 16 rounds in a row, and every page of the log is in a region.
   A round that finishes has read every page of each region that it counts as visited, and has
-  committed its repairs and the schedule. The store's other methods count no region as visited.
-- The flips that a round corrects in a log page heat that page's own region.
+  committed its repairs and the schedule. Only a round counts a region as visited.
+- The flips that a round corrects in a log page add to the *heat* of that page's own region, up to a
+  very high ceiling. Each round takes an eighth of the heat away.
 - No region gets an extra visit ahead of a hotter one that has waited as long, and a region with any
-  heat is only passed over when two others get extra visits. Each error adds heat, up to a very high
-  ceiling, and each round takes an eighth away.
+  heat is only passed over when two others get extra visits.
 
-Most of these are about calls that end, and don't say that a command succeeds or never panics.
+**Where the proofs stop**
+- They take the state as a boot found it. It's only tested that a boot reads back what was saved, or
+  works it out again if both copies are destroyed.
+- It's only tested that `append` and `release` hand the engine the input and the number that you gave.
+- Most don't say that a command succeeds, or that it never panics.
+
+The proofs about resets are of the journal's real code, on the memory that src/model.stet describes.
+There a reset can leave every page that hasn't been synced in any state at all. They assume that:
+- Radiation flips at most one bit in each code word of a page, until the page is next written whole.
+- A reset in the rewriting of a raised flag doesn't leave it looking lowered.
+- A reset doesn't garble a flag that an earlier reset and then flips have left barely lowered. That's
+  "the garbled flag" in NOTES.md. `--reset-after` only cuts writes short, and never garbles.
+- A sync that returns has saved the writes before it, and `init` writes the memory that it's given.
 
 ## What's only tested
 
@@ -133,7 +142,8 @@ Most of these are about calls that end, and don't say that a command succeeds or
 - That `read` prints just the kept samples in its range, and that it and `release` read few pages.
   test/wrap.sh runs them on a 200 MB log.
 - That `read --release` prints what `read` does, names the lost samples before it gives them up, and
-  goes on to release its whole range. test/run.sh tries it with a full disk and a closed pipe.
+  goes on to release its whole range. test/run.sh sends its standard output to a full disk and a closed
+  pipe. A failure to write standard error doesn't stop the release (REVIEWS.md).
 - That a recovery rewrites the journal's flipped pages, and that `read`, `release` and `append` save their
   repairs.
 - That what's found is printed and added to the totals. A reset in the same boot can prevent both.
@@ -142,7 +152,7 @@ Most of these are about calls that end, and don't say that a command succeeds or
   and that the saved schedule is the next boot's.
 - Damage beyond the model: a lost page costs only its own samples, a ruined journal gives no wrong
   sample and takes back no finished write, and the log outlives every page before it, wherever it has
-  wrapped. NOTES.md says what can go wrong once both copies of the state are lost.
+  wrapped. NOTES.md and REVIEWS.md say what can go wrong once both copies of the state are lost.
 - The file beneath the model. The tests simulate power cuts, kills, failing disks and two commands at
   once, and test/mission.sh kills the real program.
 
