@@ -78,3 +78,78 @@ All 188 claims still held with these six slips planted together, so README.md no
 - `read --release` prints only the first sample of its range, and announces its release before it's saved.
 - A boot counts every sample as released.
 - The erasing of leftover text blanks the oldest kept page.
+
+## 2027-01-09, a second review, of 4e347b1
+
+The code hasn't changed since the review above, so its three bugs are still open.
+
+### What I tried
+- Blame and counts, in over 11,000 random missions with long runs of resets, correctable flips, or both.
+  Resets alone never counted as flips. Flips alone were counted exactly, and starved no region.
+- Every single flip of both flags, and bursts at their ends and middle. Only those that NOTES.md names
+  counted as a reset.
+- Over 10,000 missions that ruin pages, scratch pages and the state again and again. They gave no wrong
+  sample and no panic. They found bug 4, and met bug 1 often.
+- A real failure at each read, write, sync and lock of `append`, `release`, `read --release` and `patrol`,
+  and a kill at each write to the store. Every change was whole or absent.
+- 1,500 stores that the program from before `release` had left after a reset, most with ruined pages.
+- A copy that's half done, a store inside an archive, a file replaced while in use, `init` killed or run
+  four times at once, closed input, a non-blocking pipe, and the largest numbers.
+- The slowest command took 10 seconds, to undo a 200 MB append after 100,000 flips.
+
+### Bugs, worst first
+
+**4. Acknowledged samples vanish unreported, if their page is lost with the state after a destroyed
+scratch page.** It ends as bug 1 does, but takes no release and no rebuilt page.
+
+    mend init p --pages 32
+    seq 3 | mend append p
+    echo 4 | mend append p --reset-after 7000
+    mend flip p 4 300 364                     # the scratch page that the recovery needs
+    seq 5 9 | mend append p                   # stored 5 samples, 9 in all
+    for n in 0 63 65; do mend flip p $n 300 364; done
+    mend read p
+
+- Right: page 65 is beyond repair, a sample is reported as lost, and the exit code is 1. That's rule 4,
+  and the limit on a destroyed state has lost last pages "count as one lost sample". The limit on samples
+  that never reached a page covers sample 4, but 5 to 9 did reach one, and read back before the last flips.
+- Seen: it prints 1 to 3, names pages 0 and 63, and exits with 0. Nothing mentions 5 to 9. `status` says
+  `samples: 3`, and the next append calls page 65 "rebuilt with nothing lost".
+
+**5. A file that's refused as cut short is written to first, which can lose acknowledged samples.**
+
+    mend init p --pages 64
+    seq 10000 | mend append p
+    echo x | mend append p --reset-after 7500
+    mkdir q; head -c 96K p/memory > q/memory  # a copy that has got this far
+    mend status q                             # the memory file has the wrong size
+    tail -c +98305 p/memory >> q/memory       # the copy finishes
+    mend read q
+
+- Right: all 10,001 samples, as `read p` gives. NOTES.md refuses a shortened file "in case it's a bad
+  copy", so the refusal should leave it as it was. Rule 3 has the first 10,000 survive the reset.
+- Seen: `status` exits with 2 and names no damage, but it has changed the file. `read` then says "page 116:
+  beyond repair" and "samples 9873 to 10001 are lost", of which 128 were acknowledged. No bit was ever
+  flipped, yet the reset goes unreported and the region is heated, against rule 5.
+- Padding with zeros, as NOTES.md advises, brings back samples 9874 to 10001 if it's done first, but not
+  after a command has been refused.
+
+**6. A file that isn't a store is overwritten, if it has a store inside it.**
+
+    mend init p --pages 32
+    seq 1000 | mend append p
+    mkdir q; tar cf q/memory p                # a backup that was put back without unpacking it
+    mend status q
+
+- Right: exit code 2, which README.md gives for "a file that isn't a store", and no change to the file.
+  That's what a file of random bytes gets.
+- Seen: exit code 0, `samples: 1`, a full log, and reports of a reset and 128 flips that never happened.
+  The file has been written to, and `tar` says that it "does not look like a tar archive".
+
+### For the owner to decide
+I reproduced both of these.
+- **A destroyed state starts the patrol's sweep again.** After 15 rounds and the loss of pages 0 and 63,
+  regions 30 and 31 missed 30 rounds in a row. NOTES.md says only that the totals start again, and `--help`
+  that "any 16 in a row visit every page".
+- **Only `read` shows what a destroyed scratch page cost.** After the first five lines of bug 4, sample 4
+  is lost, but `patrol` finds nothing and `status` has `samples: 9` and `pages beyond repair: 0`.
