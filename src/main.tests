@@ -488,3 +488,55 @@ test "read --release gives up nothing that another command adds or takes meanwhi
     )
   )
 }
+
+fn destroy(addresses: [Int]) {
+  for address in addresses { flip_bits(address, [300, 364]) }
+}
+
+// The numbers from 1 to `last`, each on a line.
+fn seq(last: Size) -> Text { List.filled_by(last, at => "{at + 1}\n").join("") }
+
+const state_is_lost = "page 0: beyond repair\npage 63: beyond repair\n"
+
+test "kept samples that are lost with the state are reported, wherever a release was recorded"
+    with scenarios {
+  scenarios.run(main, autostart: false, () => {
+    log_pages = each(32, 256)
+    _ = run_command("init probe --pages {log_pages}")
+    _ = run_command("append probe", input: seq(5))
+    _ = run_command("release probe 2")
+    if log_pages == 32 {
+      destroy([80])
+      expect run_command("patrol probe").exit_code == 0
+    } else {
+      expect run_command("append probe --reset-after 130000", input: seq(20_000)).exit_code == 4
+      expect run_command("status probe").exit_code == 0
+    }
+
+    destroy([0, 63, 64])
+    loss = "page 64: beyond repair\nsamples 1 to 2 were released\nsample 3 is lost\n"
+    expect run_command("read probe") == CommandResult { exit_code: 1, stderr: state_is_lost + loss }
+    expect run_command("append probe", input: "ice\n")
+      == CommandResult { stdout: "stored 1 sample, 4 in all\n" }
+    expect run_command("read probe")
+      == CommandResult { exit_code: 1, stdout: "ice\n", stderr: loss }
+  })
+}
+
+test "samples that are lost with the state are reported, past a page that a write never reached"
+    with scenarios {
+  scenarios.run(main, autostart: false, () => {
+    _ = run_command("init probe --pages 32")
+    expect run_command("append probe --reset-after 7000", input: "ice\n").exit_code == 4
+    destroy([4])
+    expect run_command("append probe", input: "dust\nflux\n").stdout
+      == "stored 2 samples, 3 in all\n"
+    expect run_command("read probe").stdout == "dust\nflux\n"
+
+    destroy([0, 63, 65])
+    expect run_command("read probe") == CommandResult {
+      exit_code: 1,
+      stderr: state_is_lost + "page 65: beyond repair\nsample 1 is lost\n",
+    }
+  })
+}
