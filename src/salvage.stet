@@ -27,6 +27,17 @@ pub fn Clue.of(payload: [u8]) -> Clue {
 pub fn state_from(clues: [Clue]) -> State {
   require LogPages.of(clues.size) is not none
 
+  // A ruined page never passes in silence. It's kept, and so is a sample that no page can give.
+  claim every index in 0..clues.size {
+    if clues[index] is :ruined { not result.is_free(index) }
+  }
+
+  claim if clues.has(:ruined) {
+    result.samples > result.released and every clue in clues {
+      if clue is :text(span) { span.end.samples < result.samples }
+    }
+  }
+
   log_pages = clues.size
   recorded = clues.map(clue => if clue is :empty(released) { released } else { 0 }).max() else 0
   var (log_size, end) = end_of_text(clues, recorded)

@@ -976,3 +976,56 @@ test "damage that a release meets is reported, and heats its region just once" {
   _ = contents()
   expect saved_state().schedule.heat[16] == 256 * if is_ruined { errors_per_ruined_page } else { 1 }
 }
+
+// Leaves what can mislead a salvage: pages that a write never reached, released text, and records
+// of releases in stray places.
+fn muddle_log(edit rng: random.Rng, step: Int) {
+  if rng.chance(0.5) {
+    _ = finishes(() => append("never reached\n", reset_after: 7000))
+    faults.destroy(layout.first_slot)
+  }
+
+  before = saved_state()
+  room = max(before.capacity() - before.bytes_used() - chunk_capacity, 0)
+  bytes = rng.below(1 + if rng.chance(0.5) { room } else { min(room, chunk_capacity) })
+  append(lines_of(edit rng, step, bytes).join(""))
+  release(up_to(edit rng, saved_state().samples))
+  for _ in 0..rng.below(3) { faults.destroy(first_log_page + rng.below(32)) }
+  if rng.chance(0.5) { _ = patrol(16) }
+}
+
+// A read with the state intact tells whether the page held a kept sample.
+test "whatever came before, a kept sample that's destroyed along with the state is reported" (
+  seed: Int,
+) {
+  set_time_limit(120s)
+  create("probe", 32)
+  var rng = random.new(seed)
+  for step in 0..12 {
+    muddle_log(edit rng, step)
+    (state, kept) = (saved_state(), read_range(1, 9999).samples)
+    if kept.is_empty() { continue }
+
+    sound = faults.image()
+    newest = state.used_pages() - 1
+    serial = if rng.chance(0.6) { newest } else { rng.between(state.first_page, newest) }
+    faults.overwrite(state.address_of(serial), rng.bytes(page.size))
+    survivors = read_range(1, 9999).samples
+    destroy_state()
+
+    // None of these may hide the loss.
+    repeats_release = rng.chance(0.5) and not survivors.is_empty()
+    if repeats_release { release(state.released) }
+    if rng.chance(0.3) { _ = patrol(16) }
+    if rng.chance(0.3) {
+      append("next\n") catch LogFull(_) {}
+    }
+
+    if rng.chance(0.3) and not repeats_release { destroy_state() }
+
+    found = read_range(1, 9999)
+    expect survivors.all(sample => found.samples.has(sample))
+    if survivors != kept { expect found.lost != [] }
+    faults.overwrite(0, sound)
+  }
+}
