@@ -20,6 +20,8 @@
 10. Without `--release`, `read` releases nothing.
 11. When `read --release` succeeds, its standard output is exactly what the same `read` would have
     printed without the option.
+12. If a destroyed page held acknowledged samples that I haven't released, reading the whole log reports
+    a loss and exits with 1, even with the state destroyed.
 
 Rules 1 to 7 hold on a log that has wrapped, too.
 
@@ -76,6 +78,8 @@ Rules 1 to 7 hold on a log that has wrapped, too.
   recovered. Text that this leaves past the log's end is erased by the next append.
 - If both copies of the state are destroyed, the log's two ends are found from its pages, wherever it
   has wrapped, and the totals start again from zero. Released samples may then count as kept again.
+  Every destroyed log page then counts as kept, and so as beyond repair. If there's one, the rest of
+  the log's last page is skipped, and only the longest run of free pages stays free.
 - A long append that's undone at the next boot counts as an abandoned write, on top of the commit
   that the reset interrupted.
 
@@ -94,11 +98,9 @@ Rules 1 to 7 hold on a log that has wrapped, too.
   manifest before the next boot, the samples already in that page are lost.
 - **A destroyed state.** Once both copies are gone, the pages alone can't tell everything:
   - Part of an append that was never acknowledged comes back, if nothing has erased it yet.
-  - If the log's last pages are lost too, they count as one lost sample, however many they held, and
-    later appends reuse the other numbers.
+  - If any log page is destroyed too, one more sample counts as lost. README.md has that rule's limit.
   - Lost pages between the newest text and the oldest could belong to either end. The samples before
-    the oldest text are then reported as lost, even if they were released. If the newest page is full,
-    one more lost sample is counted after it, even if there never was one.
+    the oldest text are then reported as lost, even if they were released.
   - The oldest kept samples may count as released if they were lost before they ever reached a page,
     as a destroyed journal can cause.
 - **The unreported reset.** A second reset, early in the next boot, can erase the news of the first, so

@@ -65,6 +65,15 @@ and src/page.stet and src/journal.stet begin with the format and the protocol. S
 `release` existed open as they are, but that older program refuses one that this has written to.
 NOTES.md has the rules for room, and the known limits.
 
+**If both copies of the state are destroyed,** the pages can't always tell what a destroyed one held.
+So if any log page is destroyed too, one more sample is reported as lost, after the newest that the
+other pages show. The limit is that its count and its number are a guess:
+- It may be a false alarm, which costs a number, and some room until it's released.
+- It may stand for many samples, whose other numbers later appends reuse.
+- Its number may be one that you've released before, and releasing that again ends the report. So read
+  the whole log before you release anything.
+- If you release the samples before it, and the state is destroyed again, it may be forgotten.
+
 ## What's proved
 
 A *commit* is a group of pages that the journal writes together. The *state* is the page that records
@@ -99,6 +108,11 @@ or lowered, and a page is *torn* if a reset came while it was being written.
   wrapped, and only free log pages are rebuilt. That's proved of the two functions that do those jobs,
   and takes the state's word for which pages are free. It's only tested that the state is right about
   that, and that erasing an interrupted append's leftover text spares the kept samples.
+
+**A destroyed state**
+- The state that's worked out from the pages counts no destroyed page as free. If there's any, it keeps
+  a sample that's newer than all that end in a sound page. That a boot looks at every page for this,
+  and that `read` then reports that sample as lost, is only tested.
 
 **Telling resets from radiation**
 - With no radiation, two resets in a row that cut writes of one flag short are never read as flips. If
@@ -152,7 +166,7 @@ There a reset can leave every page that hasn't been synced in any state at all. 
   and that the saved schedule is the next boot's.
 - Damage beyond the model: a lost page costs only its own samples, a ruined journal gives no wrong
   sample and takes back no finished write, and the log outlives every page before it, wherever it has
-  wrapped. NOTES.md and REVIEWS.md say what can go wrong once both copies of the state are lost.
+  wrapped. NOTES.md says what can go wrong once both copies of the state are lost.
 - The file beneath the model. The tests simulate power cuts, kills, failing disks and two commands at
   once, and test/mission.sh kills the real program.
 

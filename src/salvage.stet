@@ -3,6 +3,9 @@
 // Every chunk says where in the stream it starts, so the newest one is the log's end, and the lap
 // of pages that leads up to it is in order. A sample only counts as released if the pages show that
 // it was. Any other that's missing is reported as lost.
+//
+// The sound pages can't tell what a ruined one held, since a destroyed journal may have kept newer
+// text from reaching them. So if any page is ruined, one more sample is taken to be lost.
 import ./samples { Chunk, Position, chunk_capacity }
 import ./state { LogPages, State }
 
@@ -30,6 +33,8 @@ pub fn state_from(clues: [Clue]) -> State {
   // A ruined page never passes in silence. It's kept, and so is a sample that no page can give.
   claim every index in 0..clues.size {
     if clues[index] is :ruined { not result.is_free(index) }
+  } by {
+    state.free_page_is_past_the_end(result, index)
   }
 
   claim if clues.has(:ruined) {
@@ -40,27 +45,58 @@ pub fn state_from(clues: [Clue]) -> State {
 
   log_pages = clues.size
   recorded = clues.map(clue => if clue is :empty(released) { released } else { 0 }).max() else 0
-  var (log_size, end) = end_of_text(clues, recorded)
+  (text_size, end) = end_of_text(clues, recorded)
+  text_pages = text_size.ceil_div(chunk_capacity)
 
-  // The log may have gone on into ruined pages, so take them to hold part of a sample.
-  text_pages = log_size.ceil_div(chunk_capacity)
-  for serial in text_pages..text_pages + log_pages {
-    if log_size != serial * chunk_capacity or clues[serial % log_pages] is not :ruined { break }
-    (log_size, end) = (log_size + chunk_capacity, Position { ..end, offset: 1 })
-  }
+  // The log may have gone straight on into ruined pages.
+  var next = text_pages
+  while next < text_pages + log_pages and clues[next % log_pages] is :ruined { next += 1 }
 
-  used_pages = log_size.ceil_div(chunk_capacity)
-  lap_start = used_pages - log_pages
+  lap_start = next - log_pages
   released = max(recorded, overwritten_samples(clues, lap_start, text_pages))
+  oldest = first_kept_page(clues, lap_start, text_pages, released)
+
+  // The log is stretched over any other ruined pages, at whichever end leaves it the most room.
+  (used_pages, page_limit) = longest_sound_run(clues, next, oldest + log_pages)
+  has_ruin = clues.has(:ruined)
   State {
     log_pages,
-    log_size,
-    // A sample with no end keeps its number, and is reported as lost.
-    samples: end.samples_begun(),
+    // The sample that a ruined page is taken to hold fills out the last page.
+    log_size: if has_ruin { used_pages * chunk_capacity } else { text_size },
+    // That sample is reported as lost, and so is one with no end. Both keep their numbers.
+    samples: if has_ruin {
+      max(released, last_ended_sample(clues)) + 1
+    } else {
+      end.samples_begun()
+    },
     released,
-    first_page: first_kept_page(clues, lap_start, text_pages, released),
+    first_page: page_limit - log_pages,
     written_pages: used_pages,
   }
+}
+
+fn last_ended_sample(clues: [Clue]) -> Int {
+  clues.map(clue => if clue is :text(span) { span.end.samples } else { 0 }).max() else 0
+}
+
+// The most serials in a row, between `from` and `to`, that have no ruined page. The second number
+// is past their end.
+fn longest_sound_run(clues: [Clue], from: Size, to: Size) -> (Size, Size) {
+  require not clues.is_empty()
+
+  claim from <= result.0 <= result.1
+  claim every serial in result.0..result.1 { clues[serial % clues.size] is not :ruined }
+
+  var longest = (from, from), start = from
+  for serial in from..to {
+    if clues[serial % clues.size] is :ruined {
+      start = serial + 1
+    } else if serial + 1 - start > longest.1 - longest.0 {
+      longest = (start, serial + 1)
+    }
+  }
+
+  longest
 }
 
 // The log's size and its place in the stream, as far as its sound pages go.
@@ -77,16 +113,11 @@ fn end_of_text(clues: [Clue], released: Int) -> (Size, Position) {
     return ((clues.size + index) * chunk_capacity + span.size, span.end)
   }
 
-  // No kept text is left. If there was any, it began just past a page that its append had emptied.
-  // Going on from such a page also spares its record of the releases for a whole lap.
-  var next = clues.size
-  for index, clue in clues {
-    if released == 0 or clue != :empty(released) { continue }
-    next = clues.size + index + 1
-    if clues[next % clues.size] is :ruined { break }
-  }
-
-  (next * chunk_capacity, Position { samples: released })
+  // No kept text is left, so if there was any, it's in the ruined pages. If there are none, going
+  // on from a record of the releases spares it for a whole lap.
+  record = if released > 0 { clues.find_last_where(clue => clue == :empty(released)) } else { none }
+  next = clues.find(:ruined) else record.map(index => index + 1) else 0
+  ((clues.size + next) * chunk_capacity, Position { samples: released })
 }
 
 // A page is only reused once it's free, so every sample that touched it before was released.

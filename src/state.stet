@@ -83,6 +83,15 @@ pub fn State.is_free(self, index: Size) -> Bool {
   (index - @first_page).floor_mod(@log_pages) >= @used_pages() - @first_page
 }
 
+pub proof fn free_page_is_past_the_end(state: State, index: Size) {
+  require index < state.log_pages
+
+  spec serial = state.first_page + (index - state.first_page).floor_mod(state.log_pages)
+  claim if state.is_free(index) {
+    state.used_pages() <= serial < state.page_limit() and serial % state.log_pages == index
+  }
+}
+
 // The region's pages, counted from the start of the log. The second number is past its end.
 pub fn State.pages_of(self, region: schedule.Region) -> (Size, Size) {
   pages = u32(@log_pages)

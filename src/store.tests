@@ -725,7 +725,7 @@ test "a kept sample whose page is lost along with the state is never taken for a
   faults.destroy(first_log_page + 5)
   destroy_state()
 
-  expect read_range(6, 99).lost == [6] and read_range(6, 99).samples.size == 31
+  expect read_range(6, 99).lost == [6, 38] and read_range(6, 99).samples.size == 31
   expect append(full_page) fails LogFull { .. }
 }
 
@@ -749,12 +749,23 @@ test "a kept sample whose page was never written stays lost, however often the s
   expect contents().gaps == [Gap { first: 1, last: 1 }]
 }
 
-test "a ruined page past the end of a log that hasn't wrapped is still free without the state" {
+// Each case has the ruined pages, and the longest run of others that the two with text leave.
+test "ruined pages past the log's end are kept without the state, and cost the least room they can" {
   create("probe", 32)
   append(full_page + "a\n")
-  for index in [0, 31] { faults.destroy(first_log_page + index) }
+  (ruined, free_pages): (List<Int>, Int) =
+    each(([2], 29), ([31], 29), ([5], 26), ([25], 23), ([3, 9, 28], 18), ([0, 31], 29))
+  for index in ruined { faults.destroy(first_log_page + index) }
   destroy_state()
-  expect saved_state().bytes_used() == chunk_capacity + 2
+  expect saved_state().bytes_used() == (32 - free_pages) * chunk_capacity
+
+  rest = line_of("b", free_pages * chunk_capacity)
+  append(rest)
+  expect read_range(2, 99) == Range { samples: [(2, "a\n"), (4, rest)], lost: [3] }
+  expect Set.of(patrol(16)) == Set.of(ruined.map(index => Finding.lost(first_log_page + index)))
+
+  release(4)
+  expect Set.of(patrol(16)) == Set.of(ruined.map(index => Finding.rebuilt(first_log_page + index)))
 }
 
 test "an earlier lap's page isn't taken for either end of the log, once the state is lost" {
