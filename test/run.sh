@@ -40,6 +40,21 @@ expect_exit 0 "$PROGRAM" append large < in
 expect_exit 0 "$PROGRAM" read large
 cmp in out
 
+# Nor are lost samples that can't be named. A range with none doesn't need standard error.
+for stderr in '2> /dev/full' '2>&-'; do
+  rm -rf holed
+  expect_exit 0 "$PROGRAM" init holed --pages 32
+  seq 1000 | expect_exit 0 "$PROGRAM" append holed
+  expect_exit 0 "$PROGRAM" flip holed 65 300 364
+  expect_exit 2 sh -c '"$PROGRAM" read holed --release '"$stderr"
+  expect_exit 1 sh -c '"$PROGRAM" read holed '"$stderr"
+  [ "$(wc -l < out)" = 768 ]
+  expect_exit 0 sh -c '"$PROGRAM" read holed --to 259 --release '"$stderr"
+  expect_exit 1 "$PROGRAM" read holed --release
+  expect_text err 'samples 260 to 491 are lost'
+  expect_text err 'released 741 samples, 0 kept'
+done
+
 expect_exit 2 "$PROGRAM" read missing
 expect_text err 'no such file or folder'
 
