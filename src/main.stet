@@ -1,6 +1,7 @@
 // mend: the command that drives the store. Each run is one boot of the probe's computer.
 import cli
 import io
+import unix { Stderr }
 import ./findings { Finding }
 import ./journal
 import ./layout { first_log_page }
@@ -217,6 +218,11 @@ fn print_samples(folder: Path, reset_after: Size?, read: Read) -> Exit {
       and every number in opened.state.released + 1..=last { read.has(number) }
   }
 
+  // Nor until standard error has taken the name of every lost sample that the read found.
+  claim before Store.release(_, _) {
+    last Store.read returned gaps and every gap in gaps { is_named(gap) }
+  }
+
   // A refusal comes before any sample is printed.
   claim before io.with_stdout(_) { not read.release or release_end returned _ }
 
@@ -247,6 +253,12 @@ fn print_samples(folder: Path, reset_after: Size?, read: Read) -> Exit {
     if release_through is some(last) { release_printed(edit opened, last, found) }
     if gaps.is_empty() { :ok } else { :beyond_repair }
   })
+}
+
+spec fn is_named(lost: Gap) -> Bool {
+  any Stderr.write(line) returned answer {
+    answer is :done and line == "{describe(lost, "is lost", "are lost")}\n".bytes
+  }
 }
 
 // Returns the N of the `release` that gives up the kept samples in the range, and no others.

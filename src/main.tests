@@ -2,6 +2,8 @@
 import server/scenarios {
   CommandResult, check_all_or_nothing, check_concurrent, read_file_bytes, run_command, write_file,
 }
+import system { FakeDisk, FakeStdout }
+import ./faults
 import ./page
 
 // Runs a test's commands on a machine that has a small store, with two samples in page 64.
@@ -539,4 +541,39 @@ test "samples that are lost with the state are reported, past a page that a writ
       stderr: state_is_lost + "page 65: beyond repair\nsample 1 is lost\n",
     }
   })
+}
+
+// It refuses the writes whose bits are set, starting from the lowest, and takes the others.
+shared type FlakyStderr { refusals: Size, text: Text = "" }
+
+FlakyStderr is Stderr {
+  fn write(edit self, bytes: [u8]) -> Stderr.write {
+    is_refused = @refusals % 2 == 1
+    @refusals /= 2
+    if is_refused { return :failed(:other) }
+    @text.add(bytes.utf8_lossy())
+    :done
+  }
+}
+
+// Each sample fills a page. The longest report has two pages, two samples and the release.
+test "whichever writes to standard error fail, a range is released just if its losses were named"
+    with Fs, Disk, FileInfo, FileControl = FakeDisk.new(),
+      Stdout, Console = FakeStdout.new(),
+      Stderr = FlakyStderr { refusals: each(0..32) } {
+  store.create("probe", 32)
+  var opened = store.open("probe")
+  opened.append(("x".repeat(927) + "\n").repeat(5))
+  _ = take opened
+  for number in [2, 4] { faults.destroy(first_log_page + number - 1) }
+
+  (to, release) = (each(1, 3, 5), each(false, true))
+  exit = print_samples("probe", none, Read { numbered: false, to, release }) catch _ { :trouble }
+
+  lost = [2, 4].filter(number => number <= to)
+  is_refused = release and not lost.all(number => Stderr.text.contains("sample {number} is lost\n"))
+  expect exit == if is_refused { :trouble } else if lost.is_empty() { :ok } else { :beyond_repair }
+  expect Stdout.out.size == 928 * (to - lost.size)
+  reopened = store.open("probe")
+  expect reopened.state.released == if release and not is_refused { to } else { 0 }
 }
