@@ -22,6 +22,7 @@
     printed without the option.
 12. If a destroyed page held acknowledged samples that I haven't released, reading the whole log reports
     a loss and exits with 1, even with the state destroyed.
+13. `read --release` never gives up a lost sample that it hasn't named.
 
 Rules 1 to 7 hold on a log that has wrapped, too.
 
@@ -46,6 +47,8 @@ Rules 1 to 7 hold on a log that has wrapped, too.
   exit code 2. A range with none, such as one past the newest sample, releases nothing and succeeds.
 - It releases only once the whole range has been written out and its lost samples named. So a reset or
   a failure to write before then releases nothing. Its last line on standard error is `release`'s.
+- If standard error won't take the lost samples' names, it exits with 2. Any other failure of standard
+  error changes nothing, in this command or in a plain `read`.
 - Reading or releasing a few samples, or both at once, doesn't read the whole log.
 - Stores from before `release` existed open, and can be released from.
 

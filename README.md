@@ -49,7 +49,7 @@ output has taken them, so if the radio may fail after that, use `read` and then 
 |-|-|
 | 0 | Done, even if something had to be mended |
 | 1 | `read` found kept samples missing from its range, or `patrol` found a page beyond repair |
-| 2 | A wrong command line, a `release` past the newest sample, a `read --release` that skips kept samples, a file that isn't a store, a failure of the disk, or samples that `read` couldn't write out |
+| 2 | A wrong command line, a `release` past the newest sample, a `read --release` that skips kept samples, a file that isn't a store, a failure of the disk, samples that `read` couldn't write out, or lost ones that `read --release` couldn't name |
 | 3 | The log is full, and nothing was appended |
 | 4 | The simulated reset happened |
 | 101 | Another command's output couldn't be written, or there's a bug |
@@ -104,6 +104,8 @@ or lowered, and a page is *torn* if a reset came while it was being written.
 - `read --release` releases nothing until standard output has been written without a failure, and no
   sample outside its range. If it's refused for skipping kept samples, it prints no sample and releases
   nothing. That the output has every sample that's given up is only tested.
+- Nor does it release anything until standard error has taken a line for each run of lost samples that
+  it found. That it finds them all, and that the line has the right numbers, is only tested.
 - An append's text only goes in a free page or the one that the log ends in, however often the log has
   wrapped, and only free log pages are rebuilt. That's proved of the two functions that do those jobs,
   and takes the state's word for which pages are free. It's only tested that the state is right about
@@ -155,9 +157,8 @@ There a reset can leave every page that hasn't been synced in any state at all. 
   store with a simple model, through resets and power cuts.
 - That `read` prints just the kept samples in its range, and that it and `release` read few pages.
   test/wrap.sh runs them on a 200 MB log.
-- That `read --release` prints what `read` does, names the lost samples before it gives them up, and
-  goes on to release its whole range. test/run.sh sends its standard output to a full disk and a closed
-  pipe. A failure to write standard error doesn't stop the release (REVIEWS.md).
+- That `read --release` prints what `read` does, and goes on to release its whole range. test/run.sh
+  runs it with standard output, and then standard error, full or closed.
 - That a recovery rewrites the journal's flipped pages, and that `read`, `release` and `append` save their
   repairs.
 - That what's found is printed and added to the totals. A reset in the same boot can prevent both.

@@ -97,6 +97,9 @@ type InputTooLarge {}
 // Releasing the range would give up these earlier samples too.
 data EarlierSamplesKept { samples: Gap }
 
+// Standard error failed, so releasing the range would give up lost samples without a word.
+type LossesNotNamed {}
+
 fn main() -> u8 {
   options = cli.read<Options>("mend") catch e { return cli.report(e) }
   exit = run(options) catch e {
@@ -112,6 +115,8 @@ fn main() -> u8 {
         kept = describe(earlier.samples, "is still kept", "are still kept")
         stop(:trouble, "--release must start at the oldest kept sample: {kept} before --from")
       }
+      LossesNotNamed(_) =>
+        stop(:trouble, "the lost samples couldn't be named, so nothing was released")
       InputTooLarge(_) => stop(:log_full, "the log is full: the input is larger than the memory")
       store.LogFull(full) => stop(
         :log_full,
@@ -249,10 +254,28 @@ fn print_samples(folder: Path, reset_after: Size?, read: Read) -> Exit {
       io.print_error(describe(released, "was released", "were released"))
     }
 
-    for gap in gaps { io.print_error(describe(gap, "is lost", "are lost")) }
-    if release_through is some(last) { release_printed(edit opened, last, found) }
+    are_named = name_losses(gaps)
+    if release_through is some(last) {
+      if not are_named { fail LossesNotNamed {} }
+      release_printed(edit opened, last, found)
+    }
+
     if gaps.is_empty() { :ok } else { :beyond_repair }
   })
+}
+
+// Returns whether standard error took every line, which `io.print_error` wouldn't tell.
+fn name_losses(gaps: [Gap]) -> Bool {
+  claim if result {
+    every gap in gaps { is_named(gap) }
+  }
+
+  var are_named = true
+  for gap in gaps {
+    if Stderr.write("{describe(gap, "is lost", "are lost")}\n") is not :done { are_named = false }
+  }
+
+  are_named
 }
 
 spec fn is_named(lost: Gap) -> Bool {
