@@ -577,3 +577,28 @@ test "whichever writes to standard error fail, a range is released just if its l
   reopened = store.open("probe")
   expect reopened.state.released == if release and not is_refused { to } else { 0 }
 }
+
+test "a copy that's half done, or too long, is refused untouched" with scenarios {
+  scenarios.run(main, autostart: false, () => {
+    _ = run_command("init probe --pages 64")
+    _ = run_command("append probe", input: seq(10_000))
+    expect run_command("append probe --reset-after 7500", input: "x\n").exit_code == 4
+    whole = read_file_bytes("probe/memory") else panic("init made it")
+
+    size = each(96, 129) * page.size
+    resized = copy concat([whole, [u8(0); page.size]])[..size]
+    write_file("probe/memory", resized)
+    expect run_command("status probe")
+      == CommandResult { exit_code: 2, stderr: "mend: the memory file has the wrong size\n" }
+
+    refused = read_file_bytes("probe/memory") else panic("it's still there")
+    expect refused == resized
+
+    // The rest is copied, or the excess is cut off.
+    write_file("probe/memory", concat([refused, whole[min(size, whole.size)..]])[..whole.size])
+    expect run_command("read probe") == CommandResult {
+      stdout: seq(10_000) + "x\n",
+      stderr: "reset: recovered an interrupted write from the journal\n",
+    }
+  })
+}
