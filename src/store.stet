@@ -52,6 +52,9 @@ pub fn create(folder: Path, log_pages: LogPages) {
 
 // Boots: recovers from any reset, and repairs the journal and the state.
 pub fn open(folder: Path, reset_after: Size? = none) -> Store {
+  // A file that's refused is left as it was.
+  claim if fails memory.WrongSize or fails NotAStore { Memory.write never called }
+
   var opened = memory.open(folder, reset_after)
   log_pages = LogPages.of(opened.page_count - first_log_page) else fail memory.WrongSize {}
   if not has_own_page(opened) { fail NotAStore {} }

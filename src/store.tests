@@ -1040,3 +1040,36 @@ test "whatever came before, a kept sample that's destroyed along with the state 
     faults.overwrite(0, sound)
   }
 }
+
+// The append writes 12 pages. Its reset may tear a copy of the state, and radiation may destroy
+// either, so that only the journal knows the size. The flip gives every boot something to repair.
+test "a file of the wrong size is refused untouched, whenever the whole one's boot finds a state" {
+  create("probe", 40)
+  append(full_page.repeat(35) + "a\n")
+  expect append("b\n", reset_after: each(0..12) * page.size + 100) fails memory.Reset {}
+  faults.flip(layout.journal_end - 1, 300)
+  ruined: List<Int> = each([], [0], [layout.journal_end], [0, layout.journal_end])
+  for address in ruined { faults.destroy(address) }
+
+  size = (first_log_page + each(32, 41)) * page.size
+  resized = copy concat([faults.image(), [u8(0); page.size]])[..size]
+  has_state = not boot().has(:lost(0))
+  Fs.write_file("probe/memory", resized)
+  if has_state {
+    expect open("probe") fails memory.WrongSize {}
+    expect faults.image() == resized
+  } else {
+    expect saved_state().log_pages == size / page.size - first_log_page
+  }
+}
+
+test "a file with something else in the state's place is refused untouched" {
+  create("probe", 32)
+  faults.flip(layout.manifest, 300)
+  address = each(layout.state_copies)
+  faults.overwrite(address, page.to_bytes(Page.new(address, "not a state").block))
+
+  before = faults.image()
+  expect open("probe") fails NotAStore {}
+  expect faults.image() == before
+}
