@@ -23,6 +23,7 @@
 12. If a destroyed page held acknowledged samples that I haven't released, reading the whole log reports
     a loss and exits with 1, even with the state destroyed.
 13. `read --release` never gives up a lost sample that it hasn't named.
+14. A file that's refused is left byte for byte as it was.
 
 Rules 1 to 7 hold on a log that has wrapped, too.
 
@@ -111,5 +112,6 @@ Rules 1 to 7 hold on a log that has wrapped, too.
 - **Output that's written but not received.** `read --release` can't see past its standard output. If
   a pipe takes the samples and its reader then dies, or a file takes them and the power fails before
   it's synced, they're still released.
-- **A shortened file.** A memory file that has been cut short is refused, in case it's a bad copy.
-  Padding it with zeros to its old size makes the remaining samples readable.
+- **A shortened file.** A memory file that has been cut short is refused, in case it's a bad copy, and
+  so is one that's too long. Padding a short one with zeros to its old size makes the remaining samples
+  readable.

@@ -116,6 +116,10 @@ or lowered, and a page is *torn* if a reset came while it was being written.
   a sample that's newer than all that end in a sound page. That a boot looks at every page for this,
   and that `read` then reports that sample as lost, is only tested.
 
+**Refusing a file**
+- A boot that refuses a file, for its size or because it isn't a store, has written nothing to it.
+  Which files are refused is only tested.
+
 **Telling resets from radiation**
 - With no radiation, two resets in a row that cut writes of one flag short are never read as flips. If
   the second undoes a raising, that relies on the other flag showing a reset, which is only tested.
@@ -150,7 +154,7 @@ There a reset can leave every page that hasn't been synced in any state at all. 
 
 ## What's only tested
 
-- That the engine recovers before it does anything else, and puts the right pages in its commits. So
+- That the engine recovers as soon as it has accepted the file, and puts the right pages in its commits. So
   it's only tested that an append's text reads back, and that one of several commits is undone whole.
 - That a release frees just the pages that no kept sample touches, that an append which fits in the
   rest is taken, and that old text in a reused page is never read. Missions that wrap compare the

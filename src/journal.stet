@@ -102,7 +102,7 @@ pub spec fn is_harmless(finding: Finding) -> Bool {
 }
 
 // Finishes or abandons a commit that a reset interrupted, and repairs the journal's own pages. Call
-// it before reading anything else. It writes nothing unless it finds something.
+// it before trusting any other page. It writes nothing unless it finds something.
 pub fn recover(edit memory: Memory) -> List<Finding> {
   spec was = old memory
 
@@ -192,6 +192,14 @@ fn recover_from(edit memory: Memory, seen: Snapshot) -> List<Finding> {
 
   if not damage.is_empty() { mend_scratch(edit memory) }
   found + damage
+}
+
+// The pages that `recover` would write to their addresses. This only reads.
+pub fn unfinished_commit(memory: Memory) -> List<Page> {
+  if not flag.read(applying_flag, memory.read(applying_flag)).is_raised() { return [] }
+
+  var destroyed = List<Address>()
+  read_staged(memory, Snapshot.read(memory), edit destroyed)
 }
 
 // What a new memory has at an address in the journal.

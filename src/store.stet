@@ -58,11 +58,10 @@ pub fn open(folder: Path, reset_after: Size? = none) -> Store {
   var opened = memory.open(folder, reset_after)
   log_pages = LogPages.of(opened.page_count - first_log_page) else fail memory.WrongSize {}
   if not has_own_page(opened) { fail NotAStore {} }
+  check_state_copies(opened, log_pages)
 
   var found = journal.recover(edit opened)
   state = read_state(opened, edit found) else salvage_state(opened, log_pages)
-  if state.log_pages != log_pages { fail memory.WrongSize {} }
-
   var store = Store { memory: opened, state }
   for finding in found { store.note(finding) }
   store.undo_unfinished_append()
@@ -80,6 +79,21 @@ fn has_own_page(opened: Memory) -> Bool {
   }
 
   false
+}
+
+// Refuses the file unless every sound copy of the state is for a log of its size. Until the journal
+// has recovered, the only ones may be in there.
+fn check_state_copies(opened: Memory, log_pages: LogPages) {
+  var copies =
+    journal.unfinished_commit(opened).filter(each => layout.state_copies.has(each.address()))
+  for address in layout.state_copies {
+    if read_page(opened, address) is some(mended) { copies.push(mended.page) }
+  }
+
+  for each in copies {
+    state = bytes.try_decode<State>(each.payload()) else fail NotAStore {}
+    if state.log_pages != log_pages { fail memory.WrongSize {} }
+  }
 }
 
 // A page as it was written, and how many of its bits have flipped since.
@@ -115,7 +129,7 @@ fn read_state(opened: Memory, edit found: List<Finding>) -> State? {
       continue
     }
 
-    state = bytes.try_decode<State>(mended.page.payload()) else fail NotAStore {}
+    state = bytes.try_decode<State>(mended.page.payload()) else panic("the boot has checked it")
     if mended.flips > 0 { found.push(:corrected(address, mended.flips)) }
     if best is none { best = state }
   }
