@@ -602,3 +602,14 @@ test "a copy that's half done, or too long, is refused untouched" with scenarios
     }
   })
 }
+
+test "a store with pages of zeros in front of it is refused untouched" with scenarios {
+  with_probe(() => {
+    whole = read_file_bytes("probe/memory") else panic("init made it")
+    moved = List.filled(each(1, 3, 64) * page.size, u8(0)) + whole
+    write_file("probe/memory", moved)
+    expect run_command("status probe")
+      == CommandResult { exit_code: 2, stderr: "mend: the memory file isn't a store\n" }
+    expect read_file_bytes("probe/memory") == moved
+  })
+}

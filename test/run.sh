@@ -58,6 +58,14 @@ done
 expect_exit 2 "$PROGRAM" read missing
 expect_text err 'no such file or folder'
 
+# A backup that was put back without being unpacked isn't a store.
+mkdir packed
+tar cf packed/memory holed
+cp packed/memory backup
+expect_exit 2 "$PROGRAM" status packed
+expect_text err "isn't a store"
+cmp backup packed/memory
+
 # Input that never ends is refused.
 yes | expect_exit 3 "$PROGRAM" append probe
 expect_text err 'the log is full'
