@@ -1073,3 +1073,33 @@ test "a file with something else in the state's place is refused untouched" {
   expect open("probe") fails NotAStore {}
   expect faults.image() == before
 }
+
+// The journal has copies of pages, which some distances put at their own addresses. A long append
+// leaves the most of those.
+test "a store that has moved by any number of pages is refused untouched" {
+  set_time_limit(120s)
+  create("probe", 64)
+  append(full_page.repeat(each(1, 58)))
+  whole = faults.image()
+  for pages in 1..whole.size / page.size {
+    distance = pages * page.size
+    zeros = List.filled(distance, u8(0))
+    later = zeros + whole
+    for moved in [later, copy later[..whole.size], concat([whole[distance..], zeros])] {
+      Fs.write_file("probe/memory", moved)
+      expect open("probe") fails NotAStore {}
+      expect faults.image() == moved
+    }
+  }
+}
+
+test "a store still opens with one page left in its place, whichever it is" {
+  set_time_limit(120s)
+  create("probe", 32)
+  sound = faults.image()
+  for address in 0..first_log_page + 32 {
+    faults.overwrite(0, List.filled(sound.size, u8(0)))
+    faults.overwrite(address, sound[address * page.size..][..page.size])
+    expect saved_state().log_pages == 32
+  }
+}
