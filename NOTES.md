@@ -90,6 +90,8 @@ Rules 1 to 7 hold on a log that has wrapped, too.
 ### Commands
 - `patrol` prints its findings on standard output, and the other commands on standard error.
 - Commands on one store take turns, so each waits for the one before.
+- A file is a store if one of the journal's own pages is sound and in its place. Failing that, it needs
+  a sound page outside the journal, and none there that's out of place. `flip` and `irradiate` don't ask.
 - `--reset-after` has no effect on `init`, `flip` or `irradiate`.
 
 ### Limits

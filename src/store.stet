@@ -57,7 +57,7 @@ pub fn open(folder: Path, reset_after: Size? = none) -> Store {
 
   var opened = memory.open(folder, reset_after)
   log_pages = LogPages.of(opened.page_count - first_log_page) else fail memory.WrongSize {}
-  if not has_own_page(opened) { fail NotAStore {} }
+  if not is_store(opened) { fail NotAStore {} }
   check_state_copies(opened, log_pages)
 
   var found = journal.recover(edit opened)
@@ -72,13 +72,24 @@ pub fn open(folder: Path, reset_after: Size? = none) -> Store {
 // Returns what has been found, and dealt with durably, since the last call.
 pub fn Store.take_findings(edit self) -> List<Finding> { replace(edit @saved, []) }
 
-// No one page can be trusted to survive, so any page will do as a signature.
-fn has_own_page(opened: Memory) -> Bool {
-  for address in 0..opened.page_count {
-    if page.mend(opened.read(address)) is not none { return true }
+// No one page can be trusted to survive, so any that's in its own place will do as a signature.
+//
+// But if a store has moved within the file, the copies in its journal may land at their addresses.
+// The journal's own pages have no copies, and any other only counts if none is out of place.
+fn is_store(opened: Memory) -> Bool {
+  for address in layout.staging_flag..layout.journal_end {
+    if read_page(opened, address) is not none { return true }
   }
 
-  false
+  var has_own_page = false
+  for address in 0..opened.page_count {
+    if layout.is_in_journal(address) { continue }
+    sound = page.mend(opened.read(address)) else continue
+    if sound.address() != address { return false }
+    has_own_page = true
+  }
+
+  has_own_page
 }
 
 // Refuses the file unless every sound copy of the state is for a log of its size. Until the journal
