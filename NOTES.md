@@ -1,10 +1,7 @@
 # Notes
 
 ## Open questions
-- **Should `read --from A --release` be able to leave kept samples before A?** For now it's refused. The
-  log only gives up its oldest samples, so releasing that range would drop earlier ones that were never
-  printed, against rule 8. Allowing it means recording holes in the state, which would change `read`,
-  `release` and `status`, and would free no room until the earlier samples went too.
+None.
 
 ## Rules that must always hold
 1. One flipped bit per code word is always corrected, including in the journal.
@@ -109,11 +106,14 @@ Rules 1 to 7 hold on a log that has wrapped, too.
     the oldest text are then reported as lost, even if they were released.
   - The oldest kept samples may count as released if they were lost before they ever reached a page,
     as a destroyed journal can cause.
+  - A shortened file may be taken for a smaller store, and one that's too long for a larger one.
+  - The patrol's sweep starts again, so a region may miss up to 30 rounds in a row.
 - **The unreported reset.** A second reset, early in the next boot, can erase the news of the first, so
   that a recovered append or release shows only as an abandoned write.
 - **Output that's written but not received.** `read --release` can't see past its standard output. If
   a pipe takes the samples and its reader then dies, or a file takes them and the power fails before
   it's synced, they're still released.
+- **A stalled reader.** `read` holds the store until its output is taken, and other commands wait.
 - **A shortened file.** A memory file that has been cut short is refused, in case it's a bad copy, and
   so is one that's too long. Padding a short one with zeros to its old size makes the remaining samples
   readable.
