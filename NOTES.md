@@ -1,7 +1,10 @@
 # Notes
 
 ## Open questions
-None.
+- **Should rule 12 hold even after a `release` that follows the state's destruction?** The lost sample's
+  number is a guess, so a release can end the report early, in the two ways that README.md lists. For
+  now that's taken as part of not getting the numbers right. Closing it would take a record of the
+  numbers outside the state, or a `release` that's refused until a `read` has named the loss.
 
 ## Rules that must always hold
 1. One flipped bit per code word is always corrected, including in the journal.
@@ -107,7 +110,7 @@ Rules 1 to 7 hold on a log that has wrapped, too.
   - The oldest kept samples may count as released if they were lost before they ever reached a page,
     as a destroyed journal can cause.
   - A shortened file may be taken for a smaller store, and one that's too long for a larger one.
-  - The patrol's sweep starts again, so a region may miss up to 30 rounds in a row.
+  - The patrol's sweep starts again, so a region may miss 15 more rounds in a row.
 - **The unreported reset.** A second reset, early in the next boot, can erase the news of the first, so
   that a recovered append or release shows only as an abandoned write.
 - **Output that's written but not received.** `read --release` can't see past its standard output. If

@@ -49,7 +49,7 @@ output has taken them, so if the radio may fail after that, use `read` and then 
 |-|-|
 | 0 | Done, even if something had to be mended |
 | 1 | `read` found kept samples missing from its range, or `patrol` found a page beyond repair |
-| 2 | A wrong command line, a `release` past the newest sample, a `read --release` that skips kept samples, a file that isn't a store, a failure of the disk, samples that `read` couldn't write out, or lost ones that `read --release` couldn't name |
+| 2 | A wrong command line, a `release` past the newest sample, a `read --release` that skips kept samples, a file that isn't a store or has the wrong size, a failure of the disk, samples that `read` couldn't write out, or lost ones that `read --release` couldn't name |
 | 3 | The log is full, and nothing was appended |
 | 4 | The simulated reset happened |
 | 101 | Another command's output couldn't be written, or there's a bug |
@@ -154,8 +154,9 @@ There a reset can leave every page that hasn't been synced in any state at all. 
 
 ## What's only tested
 
-- That the engine recovers as soon as it has accepted the file, and puts the right pages in its commits. So
-  it's only tested that an append's text reads back, and that one of several commits is undone whole.
+- That the engine recovers as soon as it has accepted the file, and puts the right pages in its
+  commits. So it's only tested that an append's text reads back, and that one of several commits is
+  undone whole.
 - That a release frees just the pages that no kept sample touches, that an append which fits in the
   rest is taken, and that old text in a reused page is never read. Missions that wrap compare the
   store with a simple model, through resets and power cuts.
