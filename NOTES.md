@@ -1,61 +1,48 @@
 # Notes
 
-## Open questions
-- **Should rule 12 hold even after a `release` that follows the state's destruction?** The lost sample's
-  number is a guess, so a release can end the report early, in the two ways that README.md lists. For
-  now that's taken as part of not getting the numbers right. Closing it would take a record of the
-  numbers outside the state, or a `release` that's refused until a `read` has named the loss.
-
 ## Rules that must always hold
+They hold however often the log has wrapped. The known exceptions are under Limits.
+
 1. One flipped bit per code word is always corrected, including in the journal.
 2. A reset during a repair never makes the page worse.
-3. An append that was acknowledged survives any reset. One that wasn't is stored whole or not at all.
-4. I never get a wrong sample. If one is gone, I'm told which, and I still get the others.
+3. An append or a release happens whole or not at all, and one that was acknowledged survives any reset.
+4. I never get a wrong sample. If one that I haven't released is gone, I'm told which, and I still get
+   the others. `read --release` never gives it up before it has named it. Even with the state destroyed,
+   if a destroyed page held such a sample and it was acknowledged, reading the whole log reports a loss
+   and exits with 1. A release that follows the state's destruction can end that report in two ways,
+   which are accepted limits, and are listed under "A destroyed state".
 5. A write that a reset interrupted isn't blamed on radiation, nor radiation on a reset.
-6. Regions with more recent errors are patrolled sooner.
-7. Every page is visited within a fixed number of rounds, however bad the other regions are.
-8. A sample that I haven't released is never overwritten, dropped or renumbered, however often the log
-   wraps and wherever resets fall. Old text in a reused page is never read as a newer sample.
-9. A release happens whole or not at all, and one that was acknowledged survives any reset.
-10. Without `--release`, `read` releases nothing.
-11. When `read --release` succeeds, its standard output is exactly what the same `read` would have
-    printed without the option.
-12. If a destroyed page held acknowledged samples that I haven't released, reading the whole log reports
-    a loss and exits with 1, even with the state destroyed.
-13. `read --release` never gives up a lost sample that it hasn't named.
-14. A file that's refused is left byte for byte as it was.
-
-Rules 1 to 7 hold on a log that has wrapped, too.
+6. Regions with more recent errors are patrolled sooner, but every page is visited within a fixed number
+   of rounds, however bad the other regions are.
+7. A sample that I haven't released is never overwritten, dropped or renumbered, wherever resets fall.
+   Old text in a reused page is never read as a newer sample.
+8. Without `--release`, `read` releases nothing. With it, a `read` that succeeds has exactly the same
+   standard output.
+9. A file that's refused is left byte for byte as it was.
 
 ## Other rules
 
 ### Samples and room
 - A sample is a line of bytes. A last line with no newline is one, and so is an empty line. `append`
   holds its input in memory.
-- `release STORE N` gives up samples 1 to N, lost ones included, even on a full log. An N that's
-  already released, or 0, succeeds. An N past the newest sample releases nothing, and exits with 2.
+- `release STORE N` gives up lost samples like any others, and works even on a full log. An N that's
+  already released, or 0, succeeds. An N past the newest sample releases nothing.
 - Numbers are never reused. `append`'s "in all" and `status`'s `samples` count released samples too.
 - A page is free once no kept sample touches it. Appends go on from the log's last page into its
   first, and a sample may span that join. Once nothing is kept, the next append starts a new page.
 - `bytes used` counts from the start of the oldest page that isn't free to the log's end, and is 0 when
   nothing is kept. An append that's no larger than the rest fits, except that the remainder of a lost
   last page is skipped. Any other is refused whole.
-- `read` prints the kept samples from `--from` to `--to`, both included. It names the released ones in
-  that range on standard error, which isn't a failure. Only lost samples that are kept and in the
-  range are reported, and give exit code 1.
-- `read --release` gives up the kept samples in its range, lost ones included, and no others. If the
-  range has a kept sample and there's another before it, even a lost one, the command is refused with
-  exit code 2. A range with none, such as one past the newest sample, releases nothing and succeeds.
-- It releases only once the whole range has been written out and its lost samples named. So a reset or
-  a failure to write before then releases nothing. Its last line on standard error is `release`'s.
-- If standard error won't take the lost samples' names, it exits with 2. Any other failure of standard
-  error changes nothing, in this command or in a plain `read`.
+- `read`'s range includes both `--from` and `--to`. It names the released samples in that range on
+  standard error, which isn't a failure. Only lost samples that are kept and in the range are reported.
+- A `read --release` can't skip a lost sample any more than a readable one. If its range has no kept
+  sample, as when it's past the newest, it releases nothing and succeeds.
+- A failure of standard error only stops a `read` if it has `--release`, and lost samples to name.
 - Reading or releasing a few samples, or both at once, doesn't read the whole log.
-- Stores from before `release` existed open, and can be released from.
 
 ### Damage
 - Both more errors and newer ones count: each error warms its region, and the warmth fades with every
-  round. Regions stay where they are as the log wraps, and free pages are patrolled too.
+  round. A region is a fixed set of pages, and its free pages are patrolled too.
 - A reset is taken to damage only the pages that were being written, in any way at all, apart from
   the chain under Limits and from turning a raised flag into a lowered one.
 - Flips in a page that a reset may have torn aren't counted, since the page is rewritten anyway.
@@ -77,13 +64,11 @@ Rules 1 to 7 hold on a log that has wrapped, too.
   loss that the same visit finds in that region is reported and counted, but adds no more heat.
 - `status` counts the log pages that were beyond repair when each region was last checked whole.
 - If a scratch page is destroyed while a recovery needs it, that's reported, and the rest of the write
-  is finished. The page that it was meant for stays as the reset left it, so its samples may be lost.
-  If that was the state's first copy, the append or release may be dropped, though it's reported as
-  recovered. Text that this leaves past the log's end is erased by the next append.
+  is finished. Text that this leaves past the log's end is erased by the next append.
 - If both copies of the state are destroyed, the log's two ends are found from its pages, wherever it
-  has wrapped, and the totals start again from zero. Released samples may then count as kept again.
-  Every destroyed log page then counts as kept, and so as beyond repair. If there's one, the rest of
-  the log's last page is skipped, and only the longest run of free pages stays free.
+  has wrapped. Every destroyed log page then counts as kept, and so as beyond repair. If there's one,
+  one more sample is reported as lost, after the newest that the other pages show. The rest of the log's
+  last page is then skipped, and only the longest run of free pages stays free.
 - A long append that's undone at the next boot counts as an abandoned write, on top of the commit
   that the reset interrupted.
 
@@ -102,15 +87,25 @@ Rules 1 to 7 hold on a log that has wrapped, too.
   reported as lost.
 - **The single manifest.** If a reset tears the log's last page, and two flips hit one word of the
   manifest before the next boot, the samples already in that page are lost.
+- **A destroyed scratch page.** If a recovery needed it, the page that it was meant for stays as the
+  reset left it, so its samples may be lost. If that was the state's first copy, the append or release
+  may be dropped, though it's reported as recovered.
 - **A destroyed state.** Once both copies are gone, the pages alone can't tell everything:
+  - The totals start again from zero. So does the patrol's sweep, so a region may miss 15 more rounds
+    in a row.
+  - Released samples may count as kept again.
   - Part of an append that was never acknowledged comes back, if nothing has erased it yet.
-  - If any log page is destroyed too, one more sample counts as lost. README.md has that rule's limit.
+  - The extra lost sample that a destroyed log page brings is a guess. It may be a false alarm, which
+    costs a number, and some room until it's released. Or it may stand for many samples, whose other
+    numbers later appends reuse.
+  - A release can end the report of that loss in two ways. Its number may be one that was released
+    before, and repeating that release gives it up. Or, if the samples before it are released and the
+    state is destroyed again, it may be forgotten. So read the whole log before releasing anything.
   - Lost pages between the newest text and the oldest could belong to either end. The samples before
     the oldest text are then reported as lost, even if they were released.
   - The oldest kept samples may count as released if they were lost before they ever reached a page,
     as a destroyed journal can cause.
   - A shortened file may be taken for a smaller store, and one that's too long for a larger one.
-  - The patrol's sweep starts again, so a region may miss 15 more rounds in a row.
 - **The unreported reset.** A second reset, early in the next boot, can erase the news of the first, so
   that a recovered append or release shows only as an abandoned write.
 - **Output that's written but not received.** `read --release` can't see past its standard output. If

@@ -65,14 +65,8 @@ and src/page.stet and src/journal.stet begin with the format and the protocol. S
 `release` existed open as they are, but that older program refuses one that this has written to.
 NOTES.md has the rules for room, and the known limits.
 
-**If both copies of the state are destroyed,** the pages can't always tell what a destroyed one held.
-So if any log page is destroyed too, one more sample is reported as lost, after the newest that the
-other pages show. The limit is that its count and its number are a guess:
-- It may be a false alarm, which costs a number, and some room until it's released.
-- It may stand for many samples, whose other numbers later appends reuse.
-- Its number may be one that you've released before, and releasing that again ends the report. So read
-  the whole log before you release anything.
-- If you release the samples before it, and the state is destroyed again, it may be forgotten.
+If both copies of the state are destroyed, the store works it out again from the log's pages. They can't
+tell everything, so read "A destroyed state" in NOTES.md before you release anything from such a store.
 
 ## What's proved
 

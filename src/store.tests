@@ -1024,7 +1024,7 @@ test "whatever came before, a kept sample that's destroyed along with the state 
     survivors = read_range(1, 9999).samples
     destroy_state()
 
-    // None of these may hide the loss. The release keeps clear of the two limits in README.md.
+    // None of these may hide the loss. The release keeps clear of the two limits in NOTES.md.
     repeats_release = rng.chance(0.5) and not survivors.is_empty()
     if repeats_release { release(state.released) }
     if rng.chance(0.3) { _ = patrol(16) }
