@@ -89,12 +89,14 @@ They hold however often the log has wrapped. The known exceptions are under Limi
   manifest before the next boot, the samples already in that page are lost.
 - **A destroyed scratch page.** If a recovery needed it, the page that it was meant for stays as the
   reset left it, so its samples may be lost. If that was the state's first copy, the append or release
-  may be dropped, though it's reported as recovered.
+  may be dropped, though it's reported as recovered. Only `read` shows which samples were lost: if
+  their page is still sound, `patrol` finds nothing, and `status` counts no page beyond repair.
 - **A destroyed state.** Once both copies are gone, the pages alone can't tell everything:
   - The totals start again from zero. So does the patrol's sweep, so a region may miss 15 more rounds
     in a row.
-  - Released samples may count as kept again.
-  - Part of an append that was never acknowledged comes back, if nothing has erased it yet.
+  - Released samples may count as kept again, so `read --release` may send them twice.
+  - Part of an append that was never acknowledged comes back, if nothing has erased it yet. Its first
+    samples may then be reported as lost.
   - The extra lost sample that a destroyed log page brings is a guess. It may be a false alarm, which
     costs a number, and some room until it's released. Or it may stand for many samples, whose other
     numbers later appends reuse.
@@ -110,7 +112,8 @@ They hold however often the log has wrapped. The known exceptions are under Limi
   that a recovered append or release shows only as an abandoned write.
 - **Output that's written but not received.** `read --release` can't see past its standard output. If
   a pipe takes the samples and its reader then dies, or a file takes them and the power fails before
-  it's synced, they're still released.
+  it's synced, they're still released. So on a small log, `read --release | head -1` shows one sample
+  and gives up all of them.
 - **A stalled reader.** `read` holds the store until its output is taken, and other commands wait.
 - **A shortened file.** A memory file that has been cut short is refused, in case it's a bad copy, and
   so is one that's too long. Padding a short one with zeros to its old size makes the remaining samples
