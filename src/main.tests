@@ -613,3 +613,45 @@ test "a store with pages of zeros in front of it is refused untouched" with scen
     expect read_file_bytes("probe/memory") == moved
   })
 }
+
+test "a store's first day: flips, a patrol, a reset and two refusals" with scenarios {
+  scenarios.run(main, autostart: false, () => {
+    expect run_command("init probe --pages 32") == CommandResult {}
+    expect run_command("append probe", input: "ice\n\ndust")
+      == CommandResult { stdout: "stored 3 samples, 3 in all\n" }
+    expect run_command("flip probe 64 300 301 302") == CommandResult {}
+    expect run_command("patrol probe --rounds 3") == CommandResult {
+      stdout: """
+        round 1: regions 0 1
+        page 64: corrected 3 bits
+        round 2: regions 0 2 3
+        round 3: regions 0 4 5
+
+        """,
+    }
+
+    expect run_command("append probe --reset-after 3000", input: "gas\n")
+      == CommandResult { exit_code: 4, stderr: "mend: the computer reset\n" }
+
+    skipping = run_command("read probe --from 2 --release")
+    expect skipping.exit_code == 2 and skipping.stdout == "" and skipping.stderr.contains("oldest")
+    too_long = run_command("append probe", input: "z".repeat(29_686) + "\n")
+    expect too_long.exit_code == 3 and too_long.stdout == "" and too_long.stderr.contains("full")
+
+    expect run_command("status probe") == CommandResult {
+      stdout: """
+        samples: 3
+        released: 0
+        bytes used: 10 of 29696
+        patrol rounds: 3
+        corrected bits: 3
+        recovered writes: 0
+        abandoned writes: 1
+        rebuilt pages: 0
+        pages beyond repair: 0
+        region 0 (pages 64 to 64): heat 514, 0 beyond repair
+
+        """,
+    }
+  })
+}

@@ -36,7 +36,10 @@ expect_text err 'released 2 samples, 0 kept'
 seq 500000 > in
 expect_exit 0 "$PROGRAM" init large --pages 4096
 expect_exit 0 "$PROGRAM" append large < in
-"$PROGRAM" read large --release 2> err | head -n 1 > /dev/null
+for option in '' --release; do
+  { "$PROGRAM" read large $option 2> err || echo $? > "code$option"; } | head -n 1 > /dev/null
+  expect_text "code$option" 141
+done
 expect_exit 0 "$PROGRAM" read large
 cmp in out
 
