@@ -24,7 +24,13 @@ pub type Store {
   queued: List<Page> = [],      // for the next commit
   unsaved: List<Finding> = [],  // whose repairs and counts wait for the next commit
   saved: List<Finding> = [],
+  regions_to_check: Set<Region> = Set(),  // where a lost page was met, until `finish_reading`
 }
+  // No command leaves a repair unwritten, or a lost page's region unchecked.
+  claim every pub method {
+    if succeeds and (old self).is_idle() { @is_idle() }
+  }
+
   // Only a round of the patrol moves the schedule on, or cools a region.
   claim every method except [patrol] {
     @state.log_pages == old @state.log_pages
@@ -65,7 +71,7 @@ pub fn open(folder: Path, reset_after: Size? = none) -> Store {
   var store = Store { memory: opened, state }
   for finding in found { store.note(finding) }
   store.undo_unfinished_append()
-  store.save_findings()
+  if not store.unsaved.is_empty() { store.commit() }
   store
 }
 
@@ -169,6 +175,8 @@ fn Store.empty_page(self, address: Address) -> Page {
   Page.new(address, Chunk { start: Position { samples: @state.released } }.to_payload())
 }
 
+spec fn Store.is_idle(self) -> Bool { @queued.is_empty() and @regions_to_check.is_empty() }
+
 spec fn is_committed(written: Page) -> Bool {
   any journal.commit(_, pages) returned _ { pages.has(written) }
 }
@@ -239,6 +247,19 @@ fn Store.inspect(edit self, index: Size) -> Page? {
   mended.page
 }
 
+// Ends a command's pass over the log. It writes what the pass has queued, and then checks the whole
+// region of each lost page that it met, since only their count tells a new loss from an old one.
+fn Store.finish_reading(edit self) {
+  claim if succeeds { @is_idle() }
+
+  // This comes first, or the visits would count the same flips again.
+  @write_queued()
+  if @regions_to_check.is_empty() { return }
+
+  for region in replace(edit @regions_to_check, Set()) { @visit(region) }
+  @commit()
+}
+
 // A commit has limited room, and takes one version of each page. Any commit that makes way for this
 // page comes first, so what the caller does to the state next is saved together with it.
 fn Store.queue(edit self, take written: Page) {
@@ -273,6 +294,6 @@ fn Store.commit(edit self) {
   @saved.append(replace(edit @unsaved, []))
 }
 
-fn Store.save_findings(edit self) {
-  if not @unsaved.is_empty() { @commit() }
+fn Store.write_queued(edit self) {
+  if not @queued.is_empty() { @commit() }
 }

@@ -27,8 +27,6 @@ pub fn Store.append(edit self, lines: [u8]) {
 
   if lines.is_empty() { return }
   var (first_serial, first) = @open_chunk()
-  @save_findings()
-
   start = first_serial * chunk_capacity + first.text.size
   free_bytes = @state.page_limit() * chunk_capacity - start
   if lines.size > free_bytes { fail LogFull { needed_bytes: lines.size, free_bytes } }
@@ -90,16 +88,15 @@ pub fn Store.release(edit self, through: Int) {
   claim before Store.commit(store) {
     (store.state.released == was.released and store.state.first_page == was.first_page)
       or (store.state.released == through
-        and last Store.first_page_after(_, _, _) returned found
+        and last Store.first_page_after(_, _) returned found
         and found == store.state.first_page)
   }
 
   if through > @state.samples { fail NoSuchSample { number: through } }
   if through <= @state.released { return }
 
-  var regions_with_losses = Set<Region>()
-  first_page = @first_page_after(through, edit regions_with_losses)
-  @report_losses(regions_with_losses)
+  first_page = @first_page_after(through)
+  @finish_reading()
 
   @state.first_page = first_page
   @state.released = through
@@ -117,27 +114,30 @@ pub fn Store.read<E>(
   (first, last) = (max(from, @state.released + 1), min(to else @state.samples, @state.samples))
   if first > last { return [] }
 
-  var assembler = Assembler.new(first, last), regions_with_losses = Set<Region>()
-  for serial in @first_page_after(first - 1, edit regions_with_losses)..@state.used_pages() {
-    chunk = @read_chunk(serial, edit regions_with_losses) else continue
+  var assembler = Assembler.new(first, last)
+  for serial in @first_page_after(first - 1)..@state.used_pages() {
+    chunk = @read_chunk(serial) else continue
     assembler.add(chunk, deliver)
     if assembler.is_done() { break }
   }
 
-  @report_losses(regions_with_losses)
+  @finish_reading()
   assembler.finish()
 }
 
 // Returns the serial of the first page that may hold any part of a sample after this one, by
 // bisection. A page that can't be read may have held whatever its sound neighbors don't rule out.
-fn Store.first_page_after(edit self, number: Int, edit regions_with_losses: Set<Region>) -> Size {
+fn Store.first_page_after(edit self, number: Int) -> Size {
+  // Its repairs are written, so the caller can read the same pages without counting a flip twice.
+  claim if succeeds and (old @queued).is_empty() { @queued.is_empty() }
+
   if number == @state.released { return @state.first_page }
   if number == @state.samples { return @state.used_pages() }
 
   var low = @state.first_page, high = @state.used_pages()
   while low < high {
     middle = (low + high) / 2
-    (serial, chunk) = @first_chunk_in(middle, high, edit regions_with_losses) else {
+    (serial, chunk) = @first_chunk_in(middle, high) else {
       high = middle
       continue
     }
@@ -154,40 +154,32 @@ fn Store.first_page_after(edit self, number: Int, edit regions_with_losses: Set<
     }
   }
 
-  // The repairs are saved now, or reading those pages again would count their flips twice.
-  @save_findings()
+  @write_queued()
   low
 }
 
-fn Store.first_chunk_in(
-  edit self,
-  from: Size,
-  to: Size,
-  edit regions_with_losses: Set<Region>,
-) -> (Size, Chunk)? {
+fn Store.first_chunk_in(edit self, from: Size, to: Size) -> (Size, Chunk)? {
   for serial in from..to {
-    if @read_chunk(serial, edit regions_with_losses) is some(chunk) { return (serial, chunk) }
+    if @read_chunk(serial) is some(chunk) { return (serial, chunk) }
   }
 
   none
 }
 
-// Returns none if the page has no kept samples to give. Pass the set to `report_losses` afterwards.
-fn Store.read_chunk(edit self, serial: Size, edit regions_with_losses: Set<Region>) -> Chunk? {
+// Returns none if the page has no kept samples to give.
+//
+// The state has the last word on where the log ends, and on what's kept. A page can only hold more
+// than that, or still hold an earlier lap's text, if the journal was destroyed in mid-commit.
+fn Store.read_chunk(edit self, serial: Size) -> Chunk? {
   index = @state.index_of(serial)
   sound = @inspect(index) else {
-    regions_with_losses.add(@state.region_of(index))
+    @regions_to_check.add(@state.region_of(index))
     return none
   }
 
-  @chunk_in(sound, serial)
-}
-
-fn Store.report_losses(edit self, regions: Set<Region>) {
-  // The repairs are saved first, or the visits would count their flips again.
-  @save_findings()
-  for region in regions { @visit(region) }
-  @save_findings()
+  var chunk = try Chunk.from_payload(sound.payload())
+  chunk.text.truncate(@state.log_size - serial * chunk_capacity)
+  if chunk.goes_past(@state.released) { chunk } else { none }
 }
 
 // Returns the chunk that the next sample starts in, and its page's serial. That's a new one if the
@@ -199,15 +191,12 @@ fn Store.open_chunk(edit self) -> (Size, Chunk) {
     result.1.start.samples + result.1.text.count(byte => byte == '\n') == @state.samples
   }
 
-  (serial, used) = (@state.log_size / chunk_capacity, @state.bytes_used() % chunk_capacity)
+  serial = @state.log_size / chunk_capacity
   end = Position { samples: @state.samples }
-  if used > 0 {
-    index = @state.index_of(serial)
-    if @inspect(index) is some(sound) {
-      if @chunk_in(sound, serial) is some(last) and last.end() == end { return (serial, last) }
-    } else {
-      @visit(@state.region_of(index))
-    }
+  if @state.bytes_used() % chunk_capacity > 0 {
+    found = @read_chunk(serial)
+    @finish_reading()
+    if found is some(last) and last.end() == end { return (serial, last) }
   }
 
   (@state.used_pages(), Chunk { start: end })
@@ -228,7 +217,6 @@ fn Store.erase_leftovers(edit self, end: Size) {
   // If the last page is free, the ring comes back to it before `page_limit`.
   from = @state.log_size / chunk_capacity
   lap_end = min(@state.page_limit(), from + @state.log_pages)
-  var regions_to_recount = Set<Region>()
   for serial in from..min(end + journal.max_pages, lap_end) {
     index = @state.index_of(serial)
     is_free = @state.is_free(index)
@@ -238,7 +226,7 @@ fn Store.erase_leftovers(edit self, end: Size) {
 
       // If a release freed it, it may still be counted as lost, where it would hide a new loss.
       region = @state.region_of(index)
-      if @state.released > 0 and @state.lost_pages[region] > 0 { regions_to_recount.add(region) }
+      if @state.released > 0 and @state.lost_pages[region] > 0 { @regions_to_check.add(region) }
       continue
     }
 
@@ -256,17 +244,7 @@ fn Store.erase_leftovers(edit self, end: Size) {
     }
   }
 
-  if not @queued.is_empty() { @commit() }
-  for region in regions_to_recount { @visit(region) }
-  if not regions_to_recount.is_empty() { @commit() }
-}
-
-// The state has the last word on where the log ends, and on what's kept. A page can only hold more
-// than that, or still hold an earlier lap's text, if the journal was destroyed in mid-commit.
-fn Store.chunk_in(self, sound: Page, serial: Size) -> Chunk? {
-  var chunk = try Chunk.from_payload(sound.payload())
-  chunk.text.truncate(@state.log_size - serial * chunk_capacity)
-  if chunk.goes_past(@state.released) { chunk } else { none }
+  @finish_reading()
 }
 
 // Empties the pages past the log's end, so that they can never be taken for samples.

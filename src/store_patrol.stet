@@ -77,8 +77,7 @@ pub fn Store.patrol(edit self) -> List<Region> {
   visited
 }
 
-// Repairs the region's pages, and reports those that are lost. Only their count tells a new loss
-// from an old one, so the other commands come here too when they meet one.
+// Repairs the region's pages, and reports and counts those that are lost.
 fn Store.visit(edit self, region: Region) {
   spec was = old @state
   claim if succeeds {
