@@ -24,7 +24,7 @@ pub type Store {
   queued: List<Page> = [],      // for the next commit
   unsaved: List<Finding> = [],  // whose repairs and counts wait for the next commit
   saved: List<Finding> = [],
-  regions_to_check: Set<Region> = Set(),  // where a lost page was met, until `finish_reading`
+  regions_to_check: Set<Region> = Set(),  // for losses, by `finish_reading`
 }
   // No command leaves a repair unwritten, or a lost page's region unchecked.
   claim every pub method {

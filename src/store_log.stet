@@ -31,7 +31,7 @@ pub fn Store.append(edit self, lines: [u8]) {
   free_bytes = @state.page_limit() * chunk_capacity - start
   if lines.size > free_bytes { fail LogFull { needed_bytes: lines.size, free_bytes } }
 
-  @erase_leftovers((start + lines.size).ceil_div(chunk_capacity))
+  @clean_past_end((start + lines.size).ceil_div(chunk_capacity))
 
   var done = first.fill(lines), end = first.end(), serial = first_serial + 1
   while done < lines.size {
@@ -202,13 +202,11 @@ fn Store.open_chunk(edit self) -> (Size, Chunk) {
   (@state.used_pages(), Chunk { start: end })
 }
 
-// Erases any text past the log's end, which could be read as samples if the state or a later
-// commit's page were lost. It looks at the serials before `end`, and at one commit's worth more,
-// since a journal that's destroyed in mid-commit leaves pages that the state knows nothing of.
-//
-// Released text from an earlier lap stays, since its numbers can't be taken for a newer sample's.
-// But a short last page is emptied once it's free, or a salvage could take it for the log's end.
-fn Store.erase_leftovers(edit self, end: Size) {
+// Mends the pages past the log's end, and erases any text left there, which could be read as
+// samples if the state or a later commit's page were lost. It looks at the serials before `end`,
+// and at one commit's worth more, since a journal that's destroyed in mid-commit leaves pages that
+// the state knows nothing of.
+fn Store.clean_past_end(edit self, end: Size) {
   claim @state.samples == old @state.samples and @state.log_size == old @state.log_size
   claim before Store.queue(store, _) {
     store.state.samples == old @state.samples and store.state.log_size == old @state.log_size
@@ -218,33 +216,49 @@ fn Store.erase_leftovers(edit self, end: Size) {
   from = @state.log_size / chunk_capacity
   lap_end = min(@state.page_limit(), from + @state.log_pages)
   for serial in from..min(end + journal.max_pages, lap_end) {
-    index = @state.index_of(serial)
-    is_free = @state.is_free(index)
-    sound = @inspect(index) else {
-      if not is_free { continue }
-      @rebuild_free_page(index)
-
-      // If a release freed it, it may still be counted as lost, where it would hide a new loss.
-      region = @state.region_of(index)
-      if @state.released > 0 and @state.lost_pages[region] > 0 { @regions_to_check.add(region) }
-      continue
-    }
-
-    var chunk = Chunk.from_payload(sound.payload()) else continue
-    if serial >= @state.used_pages() and not chunk.goes_past(@state.released) { continue }
-
-    kept = if is_free { 0 } else { @state.log_size - serial * chunk_capacity }
-    if chunk.text.size <= kept { continue }
-
-    chunk.text.truncate(kept)
-    if is_free {
-      @queue(@empty_page(@state.address_of(serial)))
+    if @state.is_free(@state.index_of(serial)) {
+      @clean_free_page(serial)
     } else {
-      @queue_chunk(serial, chunk)
+      @trim_last_page(serial)
     }
   }
 
   @finish_reading()
+}
+
+// Cuts the text of the page that the log ends in back to that end. A lost one is left as it is.
+fn Store.trim_last_page(edit self, serial: Size) {
+  sound = @inspect(@state.index_of(serial)) else return
+  var chunk = Chunk.from_payload(sound.payload()) else return
+  kept = @state.log_size - serial * chunk_capacity
+  if chunk.text.size <= kept { return }
+
+  chunk.text.truncate(kept)
+  @queue_chunk(serial, chunk)
+}
+
+// Rebuilds the page if it's ruined, and empties it if its text could mislead.
+fn Store.clean_free_page(edit self, serial: Size) {
+  index = @state.index_of(serial)
+  sound = @inspect(index) else {
+    @rebuild_free_page(index)
+    @recount_losses_near(index)
+    return
+  }
+
+  // Released text from an earlier lap stays, since its numbers can't be taken for a newer sample's.
+  // But a short last page is emptied once it's free, or a salvage could take it for the log's end.
+  chunk = Chunk.from_payload(sound.payload()) else return
+  is_last_page = serial < @state.used_pages()
+  if chunk.goes_past(@state.released) or (is_last_page and not chunk.text.is_empty()) {
+    @queue(@empty_page(@state.address_of(serial)))
+  }
+}
+
+// A ruined page that a release freed may still be counted as lost, where it would hide a new loss.
+fn Store.recount_losses_near(edit self, index: Size) {
+  region = @state.region_of(index)
+  if @state.released > 0 and @state.lost_pages[region] > 0 { @regions_to_check.add(region) }
 }
 
 // Empties the pages past the log's end, so that they can never be taken for samples.
@@ -253,7 +267,7 @@ fn Store.undo_unfinished_append(edit self) {
   if @state.written_pages <= used { return }
 
   // This is a commit of its own, so that it's done again if a destroyed journal spoils it.
-  @erase_leftovers(@state.written_pages)
+  @clean_past_end(@state.written_pages)
   @state.written_pages = used
   @note(:undone)
 }
