@@ -8,7 +8,8 @@ import ./promise { Image, Promise }
 // The simulated reset. Nothing more reaches the memory after it.
 pub type Reset {}
 
-// The file's size isn't that of any memory.
+// The file's size isn't that of any memory. A store's boot also fails with this if the memory is
+// too small for a log, or isn't the size that the state says.
 pub data WrongSize {}
 
 pub type Memory {

@@ -1048,12 +1048,13 @@ test "a file of the wrong size is refused untouched, whenever the whole one's bo
   append(full_page.repeat(35) + "a\n")
   expect append("b\n", reset_after: each(0..12) * page.size + 100) fails memory.Reset {}
   faults.flip(layout.journal_end - 1, 300)
-  ruined: List<Int> = each([], [0], [layout.journal_end], [0, layout.journal_end])
+  (first, second) = (layout.first_state_copy, layout.second_state_copy)
+  ruined: List<Int> = each([], [first], [second], [first, second])
   for address in ruined { faults.destroy(address) }
 
   size = (first_log_page + each(32, 41)) * page.size
   resized = copy concat([faults.image(), [u8(0); page.size]])[..size]
-  has_state = not boot().has(:lost(0))
+  has_state = not boot().has(:lost(first))
   Fs.write_file("probe/memory", resized)
   if has_state {
     expect open("probe") fails memory.WrongSize {}
