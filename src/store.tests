@@ -34,6 +34,21 @@ test "either copy of the state is rebuilt from the other" {
   expect boot() == [:rebuilt(address)] and boot() == []
 }
 
+// The append writes 12 pages. Its slots hold the log's page, and then the state's two copies.
+test "a boot takes the state that its recovery leaves in the first sound copy" {
+  create("probe", 32)
+  expect append("a\n", reset_after: each(0..12) * page.size + each(0, 100)) fails memory.Reset {}
+  ruined: List<Int> = each([], [0], [1], [2], [1, 2])
+  for slot in ruined { faults.destroy(layout.first_slot + slot) }
+  if each(false, true) { faults.destroy(layout.first_state_copy) }
+
+  var opened = memory.open("probe")
+  expected = load_state(opened, 32)
+  _ = journal.recover(edit opened)
+  sound = layout.state_copies.filter_map(address => read_page(opened, address))
+  expect expected == sound.first().map(mended => decode_state(mended.page, 32))
+}
+
 test "a file that isn't a store is left alone" {
   contents = List.filled(100 * page.size, u8('x'))
   Fs.write_file("probe/memory", contents)

@@ -20,10 +20,12 @@ pub fn open(folder: Path, reset_after: Size? = none) -> Store {
   var opened = memory.open(folder, reset_after)
   log_pages = LogPages.of(opened.page_count - first_log_page) else fail memory.WrongSize {}
   if not is_store(opened) { fail NotAStore {} }
-  check_state_copies(opened, log_pages)
+  saved = load_state(opened, log_pages)
 
+  // The file has been accepted, and only now may be written to.
   var found = journal.recover(edit opened)
-  state = read_state(opened, edit found) else salvage_state(opened, log_pages)
+  found += state_damage(opened)
+  state = saved else salvage_state(opened, log_pages)
   var store = Store { memory: opened, state }
   for finding in found { store.note(finding) }
   store.undo_unfinished_append()
@@ -51,40 +53,51 @@ fn is_store(opened: Memory) -> Bool {
   has_own_page
 }
 
-// Refuses the file unless every sound copy of the state is for a log of its size. Until the journal
-// has recovered, the only ones may be in there.
-fn check_state_copies(opened: Memory, log_pages: LogPages) {
-  var copies =
-    journal.unfinished_commit(opened).filter(each => layout.state_copies.has(each.address()))
-  for address in layout.state_copies {
-    if read_page(opened, address) is some(mended) { copies.push(mended.page) }
+// Returns the state that the memory will hold once the journal has recovered, or none if both
+// copies will be beyond repair. It only reads, and refuses the file if any sound copy, even one
+// that the recovery will replace, isn't a state for a log of this size.
+fn load_state(opened: Memory, log_pages: LogPages) -> State? {
+  var copies = Map<Address, State>()
+  for staged in journal.unfinished_commit(opened) {
+    if layout.state_copies.has(staged.address()) {
+      copies[staged.address()] = decode_state(staged, log_pages)
+    }
   }
 
-  for each in copies {
-    state = bytes.try_decode<State>(each.payload()) else fail NotAStore {}
-    if state.log_pages != log_pages { fail memory.WrongSize {} }
+  for address in layout.state_copies {
+    mended = read_page(opened, address) else continue
+    state = decode_state(mended.page, log_pages)
+    if not copies.has(address) { copies[address] = state }
   }
+
+  copies.get(layout.first_state_copy) else copies.get(layout.second_state_copy)
 }
 
-// Returns none if both copies are beyond repair. The next commit rewrites both, whatever is found.
-fn read_state(opened: Memory, edit found: List<Finding>) -> State? {
-  var best: State? = none, ruined = List<Address>()
+fn decode_state(sound: Page, log_pages: LogPages) -> State {
+  state = bytes.try_decode<State>(sound.payload()) else fail NotAStore {}
+  if state.log_pages != log_pages { fail memory.WrongSize {} }
+  state
+}
+
+// What radiation has done to the state's copies. It repairs nothing, since every commit rewrites
+// both. Recover first, or a copy that a reset tore would be blamed on radiation.
+fn state_damage(opened: Memory) -> List<Finding> {
+  var found = List<Finding>(), ruined = List<Address>()
   for address in layout.state_copies {
     mended = read_page(opened, address) else {
       ruined.push(address)
       continue
     }
 
-    state = bytes.try_decode<State>(mended.page.payload()) else panic("the boot has checked it")
     if mended.flips > 0 { found.push(:corrected(address, mended.flips)) }
-    if best is none { best = state }
   }
 
+  is_lost = ruined.size == layout.state_copies.size
   for address in ruined {
-    found.push(if best is none { :lost(address) } else { :rebuilt(address) })
+    found.push(if is_lost { :lost(address) } else { :rebuilt(address) })
   }
 
-  best
+  found
 }
 
 fn salvage_state(opened: Memory, log_pages: LogPages) -> State {

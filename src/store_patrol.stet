@@ -42,7 +42,7 @@ pub fn Store.patrol(edit self) -> List<Region> {
   claim if succeeds { @keeps_repairs() }
 
   var found = journal.recover(edit @memory)
-  _ = read_state(@memory, edit found)
+  found += state_damage(@memory)
   for finding in found { @note(finding) }
 
   visits = @state.schedule.plan()
