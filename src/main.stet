@@ -8,7 +8,7 @@ import ./layout { first_log_page }
 import ./memory
 import ./page { Address }
 import ./radiation
-import ./samples { Gap }
+import ./samples { SampleRange }
 import ./schedule
 import ./state { LogPages, State }
 import ./store { Store }
@@ -95,7 +95,7 @@ table Exit      | code: u8 {
 type InputTooLarge {}
 
 // Releasing the range would give up these earlier samples too.
-data EarlierSamplesKept { samples: Gap }
+data EarlierSamplesKept { samples: SampleRange }
 
 // Standard error failed, so releasing the range would give up lost samples without a word.
 type LossesNotNamed {}
@@ -234,7 +234,7 @@ fn print_samples(folder: Path, reset_after: Size?, read: Read) -> Exit {
   with_store(folder, reset_after, (edit opened) => {
     release_through: Int? = if read.release { release_end(read, opened.state) } else { none }
 
-    var gaps = List<Gap>()
+    var gaps = List<SampleRange>()
     io.with_stdout(add => {
       gaps = opened.read((number, sample) => {
         if read.numbered { add("{number}\t") }
@@ -245,12 +245,12 @@ fn print_samples(folder: Path, reset_after: Size?, read: Read) -> Exit {
 
     found = opened.take_findings()
     warn(found)
-    released = Gap {
+    released = SampleRange {
       first: read.from,
       last: min(read.to else Int.max_value(), opened.state.released),
     }
 
-    if released.first <= released.last {
+    if not released.is_empty() {
       io.print_error(describe(released, "was released", "were released"))
     }
 
@@ -265,7 +265,7 @@ fn print_samples(folder: Path, reset_after: Size?, read: Read) -> Exit {
 }
 
 // Returns whether standard error took every line, which `io.print_error` wouldn't tell.
-fn name_losses(gaps: [Gap]) -> Bool {
+fn name_losses(gaps: [SampleRange]) -> Bool {
   claim if result {
     every gap in gaps { is_named(gap) }
   }
@@ -278,7 +278,7 @@ fn name_losses(gaps: [Gap]) -> Bool {
   are_named
 }
 
-spec fn is_named(lost: Gap) -> Bool {
+spec fn is_named(lost: SampleRange) -> Bool {
   any Stderr.write(line) returned answer {
     answer is :done and line == "{describe(lost, "is lost", "are lost")}\n".bytes
   }
@@ -298,8 +298,8 @@ fn release_end(read: Read, state: State) -> Int {
   last = min(read.to else state.samples, state.samples)
   if last < read.from { return 0 }
 
-  earlier = Gap { first: state.released + 1, last: read.from - 1 }
-  if earlier.first <= earlier.last { fail EarlierSamplesKept { samples: earlier } }
+  earlier = SampleRange { first: state.released + 1, last: read.from - 1 }
+  if not earlier.is_empty() { fail EarlierSamplesKept { samples: earlier } }
   last
 }
 
@@ -313,11 +313,11 @@ fn release_printed(edit opened: Store, last: Int, reported: [Finding]) {
   io.print_error(describe_release(before, opened.state))
 }
 
-fn describe(gap: Gap, singular: Str, plural: Str) -> Text {
-  if gap.first == gap.last {
-    "sample {gap.first} {singular}"
+fn describe(range: SampleRange, singular: Str, plural: Str) -> Text {
+  if range.first == range.last {
+    "sample {range.first} {singular}"
   } else {
-    "samples {gap.first} to {gap.last} {plural}"
+    "samples {range.first} to {range.last} {plural}"
   }
 }
 

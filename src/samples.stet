@@ -58,8 +58,10 @@ pub proof fn chunk_reads_back(chunk: Chunk) {
   claim if chunk.to_payload() returns payload { Chunk.from_payload(payload) == chunk }
 }
 
-// Samples that are gone, numbered from 1, with both ends included.
-pub data Gap { first: Int, last: Int }
+// Samples in a row, numbered from 1, with both ends included.
+pub data SampleRange { first: Int, last: Int }
+
+pub fn SampleRange.is_empty(self) -> Bool { @last < @first }
 
 // Joins chunks into samples. Give it the chunks in order, leaving out any that are lost.
 pub type Assembler {
@@ -67,7 +69,7 @@ pub type Assembler {
   partial_index: Int = 0,  // how many samples come before that one
   accounted: Int,          // how many have been delivered or put in a gap, or aren't wanted
   last: Int,               // the last one that's wanted
-  gaps: List<Gap> = [],
+  gaps: List<SampleRange> = [],
 }
 
 // It's for the samples from `first` to `last`, both included.
@@ -106,13 +108,13 @@ pub fn Assembler.add<E>(edit self, chunk: Chunk, deliver: fn(Int, [u8]) fails E)
 }
 
 // Returns the samples that weren't delivered, out of those that were wanted.
-pub fn Assembler.finish(take self) -> List<Gap> {
+pub fn Assembler.finish(take self) -> List<SampleRange> {
   @skip_to(@last)
   @gaps
 }
 
 fn Assembler.skip_to(edit self, samples: Int) {
   if samples <= @accounted { return }
-  @gaps.push(Gap { first: @accounted + 1, last: samples })
+  @gaps.push(SampleRange { first: @accounted + 1, last: samples })
   @accounted = samples
 }

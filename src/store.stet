@@ -11,7 +11,7 @@ import ./layout { first_log_page }
 import ./memory { Memory }
 import ./page { Address, Page }
 import ./salvage { Clue }
-import ./samples { Assembler, Chunk, Gap, Position, chunk_capacity }
+import ./samples { Assembler, Chunk, SampleRange, Position, chunk_capacity }
 import ./schedule { Region, region_count }
 import ./state { LogPages, State }
 

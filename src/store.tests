@@ -62,7 +62,7 @@ test "a store that has lost whole pages from its end is refused" {
   expect open("probe") fails memory.WrongSize {}
 }
 
-data Contents { text: Text, gaps: List<Gap> = [] }
+data Contents { text: Text, gaps: List<SampleRange> = [] }
 
 fn append(lines: Str, reset_after: Size? = none) {
   var store = open("probe", reset_after)
@@ -117,7 +117,8 @@ test "a lost page costs its own samples, and the log goes on after it" {
   append(whole_page + "b\nc\n")
   faults.destroy(first_log_page + 1)
   append("d\n")
-  expect contents() == Contents { text: whole_page + "d\n", gaps: [Gap { first: 2, last: 3 }] }
+  expect contents()
+    == Contents { text: whole_page + "d\n", gaps: [SampleRange { first: 2, last: 3 }] }
 }
 
 test "a sound page in the wrong place isn't read as samples" {
@@ -126,7 +127,7 @@ test "a sound page in the wrong place isn't read as samples" {
   faults.overwrite(first_log_page + 1, faults.image()[first_log_page * page.size..][..page.size])
 
   var store = open("probe")
-  expect store.read((_, _) => {}) == [Gap { first: 2, last: 2 }]
+  expect store.read((_, _) => {}) == [SampleRange { first: 2, last: 2 }]
   expect store.take_findings() == [:lost(first_log_page + 1)]
 }
 
@@ -268,7 +269,7 @@ test "a last page that's lost along with the state is still reported" {
   faults.destroy(first_log_page + 1)
 
   append("c\n")
-  expect contents() == Contents { text: "a\nc\n", gaps: [Gap { first: 2, last: 2 }] }
+  expect contents() == Contents { text: "a\nc\n", gaps: [SampleRange { first: 2, last: 2 }] }
 }
 
 data Mission { has_radiation: Bool, has_resets: Bool, has_power_cuts: Bool }
@@ -658,7 +659,7 @@ test "a lost page is rebuilt once every sample that it may have held is released
   release(3)
   expect saved_state().bytes_used() == chunk_capacity + 6
   expect patrol(16).all(found => found == :lost(first_log_page + 1))
-  expect contents() == Contents { text: "e\n", gaps: [Gap { first: 4, last: 4 }] }
+  expect contents() == Contents { text: "e\n", gaps: [SampleRange { first: 4, last: 4 }] }
 
   release(4)
   expect patrol(16) == [:rebuilt(first_log_page + 1)]
@@ -693,7 +694,7 @@ test "an earlier lap's page is never read, and never misleads a release" {
   expect saved_state().bytes_used() == 31 * chunk_capacity
   expect contents() == Contents {
     text: lines[1..stale].join("") + lines[stale + 1..].join(""),
-    gaps: [Gap { first: 33 + stale, last: 33 + stale }],
+    gaps: [SampleRange { first: 33 + stale, last: 33 + stale }],
   }
 }
 
@@ -761,7 +762,7 @@ test "a kept sample whose page was never written stays lost, however often the s
   destroy_state()
   append(line_of("a", 32 * chunk_capacity - saved_state().bytes_used()))
   destroy_state()
-  expect contents().gaps == [Gap { first: 1, last: 1 }]
+  expect contents().gaps == [SampleRange { first: 1, last: 1 }]
 }
 
 // Each case has the ruined pages, and the longest run of others that the two with text leave.
@@ -838,7 +839,7 @@ test "a loss that an append has rebuilt doesn't hide a new one in its region" {
   expect before.totals.rebuilt_pages == 1 and before.lost_pages[0] == 0
 
   faults.destroy(first_log_page + 1)
-  expect contents().gaps == [Gap { first: 2, last: 2 }]
+  expect contents().gaps == [SampleRange { first: 2, last: 2 }]
   expect saved_state().schedule.heat[0] == before.schedule.heat[0] + 256 * errors_per_ruined_page
 }
 

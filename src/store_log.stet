@@ -110,7 +110,7 @@ pub fn Store.read<E>(
   deliver: fn(Int, [u8]) fails E,
   from: Int = 1,
   to: Int? = none,
-) -> List<Gap> {
+) -> List<SampleRange> {
   (first, last) = (max(from, @state.released + 1), min(to else @state.samples, @state.samples))
   if first > last { return [] }
 
