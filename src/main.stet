@@ -141,7 +141,7 @@ fn run(options: Options) -> Exit {
       :ok
     }
     :append(folder) => append(folder.path(), reset_after)
-    :read(folder, read) => print_samples(folder.path(), reset_after, read)
+    :read(folder, read) => run_read(folder.path(), reset_after, read)
     :release(folder, last) => release(folder.path(), reset_after, last)
     :patrol(folder, patrol) => run_patrol(folder.path(), reset_after, patrol.rounds)
     :status(folder) => print_status(folder.path(), reset_after)
@@ -169,6 +169,11 @@ fn with_store<E>(folder: Path, reset_after: Size?, work: fn(edit Store) -> Exit 
 
   warn(opened.take_findings())
   exit
+}
+
+// Every visit to a region finds its lost pages again, so this leaves out what has been reported.
+fn take_new_findings(edit opened: Store, reported: Set<Finding>) -> List<Finding> {
+  opened.take_findings().filter(finding => not reported.has(finding))
 }
 
 fn warn(found: [Finding]) {
@@ -214,7 +219,7 @@ fn describe_release(released_before: Int, state: State) -> Text {
   "released {given_up.with_noun("sample", "samples")}, {kept.with_commas()} kept"
 }
 
-fn print_samples(folder: Path, reset_after: Size?, read: Read) -> Exit {
+fn run_read(folder: Path, reset_after: Size?, read: Read) -> Exit {
   claim if not read.release { Store.release never called }
 
   // Nothing is given up until the output has been written, and then nothing outside the range.
@@ -232,36 +237,61 @@ fn print_samples(folder: Path, reset_after: Size?, read: Read) -> Exit {
   claim before io.with_stdout(_) { not read.release or release_end returned _ }
 
   with_store(folder, reset_after, (edit opened) => {
-    release_through: Int? = if read.release { release_end(read, opened.state) } else { none }
-
-    var gaps = List<SampleRange>()
-    io.with_stdout(add => {
-      gaps = opened.read((number, sample) => {
-        if read.numbered { add("{number}\t") }
-        add(sample)
-        add("\n")
-      }, read.from, read.to)
-    })
-
-    found = opened.take_findings()
-    warn(found)
-    released = SampleRange {
-      first: read.from,
-      last: min(read.to else Int.max_value(), opened.state.released),
+    report = if read.release {
+      send_and_release(edit opened, read)
+    } else {
+      send(edit opened, read)
     }
 
-    if not released.is_empty() {
-      io.print_error(describe(released, "was released", "were released"))
-    }
-
-    are_named = name_losses(gaps)
-    if release_through is some(last) {
-      if not are_named { fail LossesNotNamed {} }
-      release_printed(edit opened, last, found)
-    }
-
-    if gaps.is_empty() { :ok } else { :beyond_repair }
+    if report.gaps.is_empty() { :ok } else { :beyond_repair }
   })
+}
+
+// What a read has told standard error, or tried to.
+data Report { findings: List<Finding>, gaps: List<SampleRange>, are_gaps_named: Bool }
+
+// Prints the range, and then reports the damage that it met and the samples that it couldn't print.
+fn send(edit opened: Store, read: Read) -> Report {
+  gaps = print_samples(edit opened, read)
+  findings = opened.take_findings()
+  warn(findings)
+  name_released(read, opened.state)
+  are_gaps_named = name_losses(gaps)
+  Report { findings, gaps, are_gaps_named }
+}
+
+fn send_and_release(edit opened: Store, read: Read) -> Report {
+  last = release_end(read, opened.state)
+  report = send(edit opened, read)
+  if not report.are_gaps_named { fail LossesNotNamed {} }
+
+  before = opened.state.released
+  opened.release(last)
+  warn(take_new_findings(edit opened, Set.of(report.findings)))
+  io.print_error(describe_release(before, opened.state))
+  report
+}
+
+// Returns the lost samples in the range.
+fn print_samples(edit opened: Store, read: Read) -> List<SampleRange> {
+  var gaps = List<SampleRange>()
+  io.with_stdout(add => {
+    gaps = opened.read((number, sample) => {
+      if read.numbered { add("{number}\t") }
+      add(sample)
+      add("\n")
+    }, read.from, read.to)
+  })
+
+  gaps
+}
+
+fn name_released(read: Read, state: State) {
+  last = min(read.to else state.released, state.released)
+  released = SampleRange { first: read.from, last }
+  if not released.is_empty() {
+    io.print_error(describe(released, "was released", "were released"))
+  }
 }
 
 // Returns whether standard error took every line, which `io.print_error` wouldn't tell.
@@ -284,7 +314,8 @@ spec fn is_named(lost: SampleRange) -> Bool {
   }
 }
 
-// Returns the N of the `release` that gives up the kept samples in the range, and no others.
+// Returns the N of the `release` that gives up the kept samples in the range, and no others. If
+// the range has none, that's a number which is already released.
 fn release_end(read: Read, state: State) -> Int {
   claim if succeeds {
     result <= state.samples and every number in state.released + 1..=state.samples {
@@ -296,21 +327,11 @@ fn release_end(read: Read, state: State) -> Int {
   claim if fails { state.released + 1 < read.from <= state.samples }
 
   last = min(read.to else state.samples, state.samples)
-  if last < read.from { return 0 }
+  if last < read.from { return state.released }
 
   earlier = SampleRange { first: state.released + 1, last: read.from - 1 }
   if not earlier.is_empty() { fail EarlierSamplesKept { samples: earlier } }
   last
-}
-
-// The release may meet a lost page that the read has already reported, which isn't named again.
-fn release_printed(edit opened: Store, last: Int, reported: [Finding]) {
-  before = opened.state.released
-  opened.release(last)
-
-  named = Set.of(reported)
-  warn(opened.take_findings().filter(finding => not named.has(finding)))
-  io.print_error(describe_release(before, opened.state))
 }
 
 fn describe(range: SampleRange, singular: Str, plural: Str) -> Text {
@@ -323,31 +344,27 @@ fn describe(range: SampleRange, singular: Str, plural: Str) -> Text {
 
 // The findings are this command's whole point, so they go to standard output.
 fn run_patrol(folder: Path, reset_after: Size?, rounds: Size) -> Exit {
-  var opened = store.open(folder, reset_after), lost = Set<Int>()
-  print_new(opened.take_findings(), edit lost)
+  var opened = store.open(folder, reset_after), lost = Set<Finding>()
+  print_findings(edit opened, edit lost)
   for _ in 0..rounds {
     regions = opened.patrol() catch e {
-      print_new(opened.take_findings(), edit lost)
+      print_findings(edit opened, edit lost)
       fail e
     }
 
     names = regions.map(region => "{region}").join(" ")
     Console.print("round {opened.state.totals.rounds}: regions {names}")
-    print_new(opened.take_findings(), edit lost)
+    print_findings(edit opened, edit lost)
   }
 
   if lost.is_empty() { :ok } else { :beyond_repair }
 }
 
-// Names a lost page just once, though every visit finds it.
-fn print_new(found: [Finding], edit lost: Set<Int>) {
-  for finding in found {
-    if finding is :lost(address) {
-      if lost.has(address) { continue }
-      lost.add(address)
-    }
-
+// Only the lost pages are remembered, since any other finding that comes again is new damage.
+fn print_findings(edit opened: Store, edit lost: Set<Finding>) {
+  for finding in take_new_findings(edit opened, lost) {
     Console.print(finding.line())
+    if finding is :lost(_) { lost.add(finding) }
   }
 }
 

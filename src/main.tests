@@ -568,7 +568,7 @@ test "whichever writes to standard error fail, a range is released just if its l
   for number in [2, 4] { faults.destroy(first_log_page + number - 1) }
 
   (to, release) = (each(1, 3, 5), each(false, true))
-  exit = print_samples("probe", none, Read { numbered: false, to, release }) catch _ { :trouble }
+  exit = run_read("probe", none, Read { numbered: false, to, release }) catch _ { :trouble }
 
   lost = [2, 4].filter(number => number <= to)
   is_refused = release and not lost.all(number => Stderr.text.contains("sample {number} is lost\n"))
