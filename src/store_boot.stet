@@ -16,6 +16,7 @@ pub fn create(folder: Path, log_pages: LogPages) {
 pub fn open(folder: Path, reset_after: Size? = none) -> Store {
   // A file that's refused is left as it was.
   claim if fails memory.WrongSize or fails NotAStore { Memory.write never called }
+  claim if succeeds { result.is_idle() }
 
   var opened = memory.open(folder, reset_after)
   log_pages = LogPages.of(opened.page_count - first_log_page) else fail memory.WrongSize {}

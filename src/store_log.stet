@@ -228,6 +228,8 @@ fn Store.clean_past_end(edit self, end: Size) {
 
 // Cuts the text of the page that the log ends in back to that end. A lost one is left as it is.
 fn Store.trim_last_page(edit self, serial: Size) {
+  proved require @state.log_size / chunk_capacity <= serial < @state.page_limit()
+
   sound = @inspect(@state.index_of(serial)) else return
   var chunk = Chunk.from_payload(sound.payload()) else return
   kept = @state.log_size - serial * chunk_capacity
@@ -239,6 +241,8 @@ fn Store.trim_last_page(edit self, serial: Size) {
 
 // Rebuilds the page if it's ruined, and empties it if its text could mislead.
 fn Store.clean_free_page(edit self, serial: Size) {
+  proved require @state.is_free(@state.index_of(serial))
+
   index = @state.index_of(serial)
   sound = @inspect(index) else {
     @rebuild_free_page(index)
