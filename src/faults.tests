@@ -1,4 +1,4 @@
-// Test helpers that damage the memory in probe/ on the fake disk.
+// Test helpers that watch and damage the memory in probe/ on the fake disk.
 import io
 import random
 import ./page { Address }
@@ -43,6 +43,16 @@ pub fn flip_word_everywhere(word: Int, seed: Int) {
 pub fn destroy(address: Address) {
   flip(address, 2 * 64)
   flip(address, 3 * 64)
+}
+
+// Returns the address of each write that the command would make, and so where a reset can stop it.
+// The memory is left as it was.
+pub fn writes_of<E>(command: fn() fails E) -> List<Address> {
+  (before, earlier) = (image(), Disk.write_at.calls.size)
+  command()
+  addresses: List<Address> = Disk.write_at.calls[earlier..].map(call => call.args.at / page.size)
+  overwrite(0, before)
+  addresses
 }
 
 // Where to cut a page's write short: at either end, just within reach of the codes from either end,

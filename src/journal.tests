@@ -201,10 +201,7 @@ test "many resets in a row, each at any byte of a flag, are never blamed on radi
   expect commit_version(2, reset_after: written) fails memory.Reset {}
 
   for _ in 0..6 {
-    before = faults.image()
-    writes = flag_writes_of_recovery()
-    write = rng.choice(writes) else break
-    faults.overwrite(0, before)
+    write = rng.choice(flag_writes_of_recovery()) else break
     budget = write * page.size + draw_cut(edit rng)
     expect boot(reset_after: budget) fails memory.Reset {}
 
@@ -223,14 +220,11 @@ fn draw_cut(edit rng: random.Rng) -> Size {
   }
 }
 
-// Runs a recovery, and returns the address of each of its writes.
 fn writes_of_recovery() -> List<Address> {
-  earlier = Disk.write_at.calls.size
-  _ = boot()
-  Disk.write_at.calls[earlier..].map(call => call.args.at / page.size)
+  faults.writes_of(() => { _ = boot() })
 }
 
-// The same, but returns the positions of those that went to a flag.
+// The positions of those that go to a flag.
 fn flag_writes_of_recovery() -> List<Int> {
   addresses = writes_of_recovery()
   positions = List.filled_by(addresses.size, at => at)

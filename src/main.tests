@@ -5,6 +5,7 @@ import server/scenarios {
 import system { FakeDisk, FakeStdout }
 import ./faults
 import ./page
+import ./samples
 
 // Runs a test's commands on a machine that has a small store, with two samples in page 64.
 fn with_probe(scene: fn()) {
@@ -21,6 +22,19 @@ fn flip_bits(address: Int, bits: [Int]) {
   for bit in bits { image[address * page.size + bit / 8] ^= u8(1) << (bit % 8) }
   write_file("probe/memory", image)
 }
+
+// Two flips in one code word are beyond repair.
+fn destroy(addresses: [Int]) {
+  for address in addresses { flip_bits(address, [300, 364]) }
+}
+
+// The numbers from 1 to `last`, each on a line.
+fn seq(last: Size) -> Text { List.filled_by(last, at => "{at + 1}\n").join("") }
+
+const state_is_lost = "page 0: beyond repair\npage 63: beyond repair\n"
+
+// A sample that fills a page.
+const full_page = "x".repeat(samples.chunk_capacity - 1) + "\n"
 
 test "samples are stored and read back" with scenarios {
   with_probe(() => {
@@ -66,7 +80,7 @@ test "radiation and resets are reported apart, and added up" with scenarios {
 
 test "a page beyond repair is reported with the samples that it took" with scenarios {
   with_probe(() => {
-    flip_bits(64, [300, 364])
+    destroy([64])
     expect run_command("append probe", input: "rock\n")
       == CommandResult { stdout: "stored 1 sample, 3 in all\n", stderr: "page 64: beyond repair\n" }
     expect run_command("read probe -n") == CommandResult {
@@ -80,7 +94,7 @@ test "a page beyond repair is reported with the samples that it took" with scena
 test "the patrol reports its rounds, returns to trouble, and names a lost page once"
     with scenarios {
   with_probe(() => {
-    flip_bits(64, [300, 364])
+    destroy([64])
     flip_bits(67, [5])
     expect run_command("patrol probe --rounds 3") == CommandResult {
       exit_code: 1,
@@ -186,7 +200,7 @@ test "two commands at once act as if one ran after the other" with scenarios {
 
 test "read prints a range, and reports only the losses in it" with scenarios {
   with_probe(() => {
-    flip_bits(64, [300, 364])
+    destroy([64])
     _ = run_command("append probe", input: "rock\ngas\nflux\n")
     expect run_command("read probe --from 4 --to 4 -n") == CommandResult { stdout: "4\tgas\n" }
     expect run_command("read probe --from 3 --to 99")
@@ -351,7 +365,7 @@ test "read --release never gives up a sample before its range" with scenarios {
 
 test "read --release reports lost samples as read does, and gives them up too" with scenarios {
   with_probe(() => {
-    flip_bits(64, [300, 364])
+    destroy([64])
     _ = run_command("append probe", input: "rock\ngas\n")
     expect run_command("read probe --from 3 --release").exit_code == 2
     expect run_command("read probe --to 1 --release") == CommandResult {
@@ -379,12 +393,15 @@ test "read --release reports lost samples as read does, and gives them up too" w
 test "damage that only the release meets is reported before its last line" with scenarios {
   with_probe(() => {
     _ = run_command("release probe 2")
-    line = "x".repeat(927) + "\n"
-    _ = run_command("append probe", input: line.repeat(20))
-    (bits, finding) = each((1, "corrected 1 bit"), (2, "beyond repair"))
-    flip_bits(75, [300, 364][..bits])
-    expect run_command("read probe --from 3 --to 3 --release")
-      == CommandResult { stdout: line, stderr: "page 75: {finding}\nreleased 1 sample, 19 kept\n" }
+    _ = run_command("append probe", input: full_page.repeat(20))
+    is_ruined = each(false, true)
+    if is_ruined { destroy([75]) } else { flip_bits(75, [300]) }
+
+    finding = if is_ruined { "beyond repair" } else { "corrected 1 bit" }
+    expect run_command("read probe --from 3 --to 3 --release") == CommandResult {
+      stdout: full_page,
+      stderr: "page 75: {finding}\nreleased 1 sample, 19 kept\n",
+    }
   })
 }
 
@@ -451,7 +468,7 @@ test "a reset in read --release gives up all of its range or none, and only once
 
 test "lost samples are named before a reset can hide that they were given up" with scenarios {
   with_probe(() => {
-    flip_bits(64, [300, 364])
+    destroy([64])
     expect run_command("read probe --release --reset-after {19 * page.size}") == CommandResult {
       exit_code: 4,
       stderr: "page 64: beyond repair\nsamples 1 to 2 are lost\nmend: the computer reset\n",
@@ -490,15 +507,6 @@ test "read --release gives up nothing that another command adds or takes meanwhi
     )
   )
 }
-
-fn destroy(addresses: [Int]) {
-  for address in addresses { flip_bits(address, [300, 364]) }
-}
-
-// The numbers from 1 to `last`, each on a line.
-fn seq(last: Size) -> Text { List.filled_by(last, at => "{at + 1}\n").join("") }
-
-const state_is_lost = "page 0: beyond repair\npage 63: beyond repair\n"
 
 test "kept samples that are lost with the state are reported, wherever a release was recorded"
     with scenarios {
@@ -563,7 +571,7 @@ test "whichever writes to standard error fail, a range is released just if its l
       Stderr = FlakyStderr { refusals: each(0..32) } {
   store.create("probe", 32)
   var opened = store.open("probe")
-  opened.append(("x".repeat(927) + "\n").repeat(5))
+  opened.append(full_page.repeat(5))
   _ = take opened
   for number in [2, 4] { faults.destroy(first_log_page + number - 1) }
 
@@ -573,7 +581,7 @@ test "whichever writes to standard error fail, a range is released just if its l
   lost = [2, 4].filter(number => number <= to)
   is_refused = release and not lost.all(number => Stderr.text.contains("sample {number} is lost\n"))
   expect exit == if is_refused { :trouble } else if lost.is_empty() { :ok } else { :beyond_repair }
-  expect Stdout.out.size == 928 * (to - lost.size)
+  expect Stdout.out.size == full_page.size * (to - lost.size)
   reopened = store.open("probe")
   expect reopened.state.released == if release and not is_refused { to } else { 0 }
 }

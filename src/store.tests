@@ -370,13 +370,9 @@ test "what a ruined journal left past the log's end is never read as a later app
   expect boot() == [:recovered, :lost(layout.manifest)]
 
   // The reset comes just before the new samples are written to their places.
-  before = faults.image()
-  earlier = Disk.write_at.calls.size
-  append("new\n".repeat(300))
-  addresses = Disk.write_at.calls[earlier..].map(call => call.args.at / page.size)
+  addresses = faults.writes_of(() => append("new\n".repeat(300)))
   written =
     addresses.find_last_where(address => address == first_log_page + 1) else panic("it's written")
-  faults.overwrite(0, before)
   expect append("new\n".repeat(300), reset_after: written * page.size) fails memory.Reset {}
   faults.destroy(layout.first_slot + each(0, 1))
 
@@ -443,11 +439,7 @@ fn ruin_journal_in(
   edit rng: random.Rng,
   command: fn(Size?) fails memory.Reset | io.Error | memory.WrongSize | NotAStore | LogFull,
 ) {
-  (before, earlier) = (faults.image(), Disk.write_at.calls.size)
-  command(none)
-  writes = Disk.write_at.calls.size - earlier
-  faults.overwrite(0, before)
-
+  writes = faults.writes_of(() => command(none)).size
   _ = finishes(() => command(rng.below(writes + 1) * page.size))
   faults.destroy(if rng.chance(0.5) { layout.manifest } else { layout.first_slot + rng.below(8) })
 }
