@@ -62,17 +62,37 @@ test "a store that has lost whole pages from its end is refused" {
   expect open("probe") fails memory.WrongSize {}
 }
 
-data Contents { text: Text, gaps: List<SampleRange> = [] }
+// What a read gives: each sample with its number and its newline, and the samples that are lost.
+data Contents { samples: List<(Int, Text)>, gaps: List<SampleRange> = [] }
+
+fn Contents.text(self) -> Text { @samples.map(((_, line)) => line).join("") }
+
+fn Contents.lost(self) -> List<Int> {
+  @gaps.flat_map(run => List.filled_by(run.last - run.first + 1, at => run.first + at))
+}
+
+// Every number that the read accounted for, as often as it did.
+fn Contents.numbers(self) -> List<Int> {
+  (@samples.map(((number, _)) => number) + @lost()).sorted()
+}
+
+// What a read should give for these lines, if none is lost and the first has this number.
+fn intact(text: Str, first: Int = 1) -> Contents {
+  lines = text.lines()
+  Contents { samples: List.filled_by(lines.size, at => (first + at, "{lines[at]}\n")) }
+}
+
+fn gap(first: Int, last: Int) -> SampleRange { SampleRange { first, last } }
 
 fn append(lines: Str, reset_after: Size? = none) {
   var store = open("probe", reset_after)
   store.append(lines)
 }
 
-fn contents() -> Contents {
-  var store = open("probe"), text = ""
-  gaps = store.read((_, sample) => text.add("{sample.utf8_lossy()}\n"))
-  Contents { text, gaps }
+fn contents(from: Int = 1, to: Int? = none) -> Contents {
+  var store = open("probe"), samples = List<(Int, Text)>()
+  gaps = store.read((number, sample) => samples.push((number, "{sample.utf8_lossy()}\n")), from, to)
+  Contents { samples, gaps }
 }
 
 // A sample that takes this many bytes of the log.
@@ -87,7 +107,7 @@ test "samples come back in order, whatever their sizes" (sizes: List<u16>) {
     expected += line
   }
 
-  expect contents() == Contents { text: expected }
+  expect contents() == intact(expected)
 }
 
 test "the log fills to its last byte, and refuses whole appends that don't fit" {
@@ -97,7 +117,7 @@ test "the log fills to its last byte, and refuses whole appends that don't fit" 
   expect append("b\ncd\n") fails LogFull { needed_bytes: 5, free_bytes: 4 }
   append("b\nc\n")
   expect append("\n") fails LogFull { needed_bytes: 1, free_bytes: 0 }
-  expect contents() == Contents { text: most + "b\nc\n" }
+  expect contents() == intact(most + "b\nc\n")
 }
 
 test "reading corrects a flip in every word, in place" (seed: Int) {
@@ -107,7 +127,7 @@ test "reading corrects a flip in every word, in place" (seed: Int) {
   before = faults.image()
   faults.flip_every_word(0, first_log_page + 3, seed)
 
-  expect contents() == Contents { text }
+  expect contents() == intact(text)
   expect faults.image()[first_log_page * page.size..] == before[first_log_page * page.size..]
 }
 
@@ -117,8 +137,7 @@ test "a lost page costs its own samples, and the log goes on after it" {
   append(whole_page + "b\nc\n")
   faults.destroy(first_log_page + 1)
   append("d\n")
-  expect contents()
-    == Contents { text: whole_page + "d\n", gaps: [SampleRange { first: 2, last: 3 }] }
+  expect contents() == Contents { samples: [(1, whole_page), (4, "d\n")], gaps: [gap(2, 3)] }
 }
 
 test "a sound page in the wrong place isn't read as samples" {
@@ -127,7 +146,7 @@ test "a sound page in the wrong place isn't read as samples" {
   faults.overwrite(first_log_page + 1, faults.image()[first_log_page * page.size..][..page.size])
 
   var store = open("probe")
-  expect store.read((_, _) => {}) == [SampleRange { first: 2, last: 2 }]
+  expect store.read((_, _) => {}) == [gap(2, 2)]
   expect store.take_findings() == [:lost(first_log_page + 1)]
 }
 
@@ -144,10 +163,10 @@ test "a reset in an append of two commits leaves all of it or none" {
   found = boot()
   expect found.has(:undone) == (63 <= pages_written < 134)
   if pages_written < 134 {
-    expect contents() == Contents { text: "first\n" }
+    expect contents() == intact("first\n")
     expect faults.image()[(first_log_page + 1) * page.size..] == blank_pages
   } else {
-    expect contents() == Contents { text: "first\n" + long }
+    expect contents() == intact("first\n" + long)
   }
 }
 
@@ -233,7 +252,7 @@ test "a reset at any point of a repair never makes the page worse" {
   _ = boot()
   state = saved_state()
   expect log_image() == if state.totals.rounds == 1 { sound } else { damaged }
-  expect contents() == Contents { text: "precious\n" } and log_image() == sound
+  expect contents() == intact("precious\n") and log_image() == sound
 }
 
 test "a round that a reset interrupts is run again" {
@@ -259,7 +278,7 @@ test "the log outlives both copies of the state" {
 
   expect boot() == layout.state_copies.map(address => Finding.lost(address))
   append("next\n")
-  expect contents() == Contents { text: text + "next\n" }
+  expect contents() == intact(text + "next\n")
 }
 
 test "a last page that's lost along with the state is still reported" {
@@ -269,7 +288,7 @@ test "a last page that's lost along with the state is still reported" {
   faults.destroy(first_log_page + 1)
 
   append("c\n")
-  expect contents() == Contents { text: "a\nc\n", gaps: [SampleRange { first: 2, last: 2 }] }
+  expect contents() == Contents { samples: [(1, "a\n"), (3, "c\n")], gaps: [gap(2, 2)] }
 }
 
 data Mission { has_radiation: Bool, has_resets: Bool, has_power_cuts: Bool }
@@ -299,7 +318,7 @@ test "a mission loses nothing, and blames only what happened" (mission: Mission,
   }
 
   found = contents()
-  expect found.gaps == [] and possible.has(found.text)
+  expect found.gaps == [] and possible.has(found.text())
 
   totals = saved_state().totals
   expect totals.rebuilt_pages == 0
@@ -346,17 +365,9 @@ test "whatever is ruined, a sample is right under its own number, or is reported
     expect samples == stored.size + lines.size or (samples == stored.size and not is_acknowledged)
     if samples > stored.size { stored.append(lines) }
 
-    var store = open("probe"), numbers = List<Int>()
-    gaps = store.read((number, sample) => {
-      expect sample == stored[number - 1].bytes
-      numbers.push(number)
-    })
-
-    for gap in gaps {
-      for number in gap.first..=gap.last { numbers.push(number) }
-    }
-
-    expect numbers.sorted() == List.filled_by(stored.size, at => at + 1)
+    found = contents()
+    for (number, sample) in found.samples { expect sample == stored[number - 1] + "\n" }
+    expect found.numbers() == List.filled_by(stored.size, at => at + 1)
   }
 }
 
@@ -377,7 +388,9 @@ test "what a ruined journal left past the log's end is never read as a later app
   faults.destroy(layout.first_slot + each(0, 1))
 
   found = contents()
-  expect found.text.starts_with("first\n") and not found.text.contains("old") and found.gaps != []
+  expect found.text().starts_with("first\n")
+    and not found.text().contains("old")
+    and found.gaps != []
 }
 
 // The append repairs the page that it adds to. The ruined flag makes the next boot replay it.
@@ -389,7 +402,7 @@ test "a replay with a slot missing never takes an acknowledged sample out of a s
 
   faults.overwrite(layout.applying_flag, random.new(1).bytes(page.size))
   faults.destroy(layout.first_slot + each(0..4))
-  expect contents() == Contents { text: "a\nb\n" }
+  expect contents() == intact("a\nb\n")
 }
 
 // Flips make each command repair pages as well, and garbage in a flag may start a replay.
@@ -418,7 +431,7 @@ test "whatever then happens to the journal, a command that returned is never tak
     expect log_image() == before
   }
 
-  expect contents() == Contents { text }
+  expect contents() == intact(text)
 }
 
 // The unfinished append has put its last four pages in their places when the reset comes.
@@ -431,7 +444,7 @@ test "text that a ruined journal left behind never hides a later append, once th
 
   destroy_state()
   append("precious\n")
-  expect contents() == Contents { text: "first\n" + "a\n".repeat(100) + "precious\n" }
+  expect contents() == intact("first\n" + "a\n".repeat(100) + "precious\n")
 }
 
 // Runs a command that a reset may stop at any write, and then ruins a page that its recovery needs.
@@ -466,7 +479,7 @@ test "the log is still read when every page before it is beyond repair" {
   create("probe", 32)
   append("a\nb\n")
   for address in 0..first_log_page { faults.destroy(address) }
-  expect contents() == Contents { text: "a\nb\n" }
+  expect contents() == intact("a\nb\n")
 }
 
 // Each sample fills a page. The patrol leaves no copy of one in the journal.
@@ -487,7 +500,7 @@ test "however many pages are ruined, every sample whose page survives is read" (
   }
 
   faults.overwrite(0, bytes)
-  expect contents().text == survivors
+  expect contents().text() == survivors
 }
 
 test "a page that a read finds beyond repair brings the patrol to its region" {
@@ -547,16 +560,6 @@ test "damage in any page that a command reads is reported, and heats its region 
   }
 }
 
-// What a read gives, with a number for each sample.
-data Range { samples: List<(Int, Text)>, lost: List<Int> }
-
-fn read_range(from: Int, to: Int) -> Range {
-  var store = open("probe"), samples = List<(Int, Text)>()
-  gaps = store.read((number, sample) => samples.push((number, "{sample.utf8_lossy()}\n")), from, to)
-  lost = gaps.flat_map(gap => List.filled_by(gap.last - gap.first + 1, at => gap.first + at))
-  Range { samples, lost }
-}
-
 // Sizes that put a sample's end before, on and after the end of a page.
 const edge_sizes = [
   1,
@@ -577,13 +580,12 @@ test "any range is that part of a whole read, whichever pages are lost" (seed: I
     if rng.chance(0.2) { faults.destroy(first_log_page + index) }
   }
 
-  whole = read_range(1, 16)
+  whole = contents(1, 16)
   for from in 1..=17 {
     to = from + rng.below(4)
-    expect read_range(from, to) == Range {
-      samples: whole.samples.filter(((number, _)) => from <= number <= to),
-      lost: whole.lost.filter(number => from <= number <= to),
-    }
+    found = contents(from, to)
+    expect found.samples == whole.samples.filter(((number, _)) => from <= number <= to)
+    expect found.lost() == whole.lost().filter(number => from <= number <= to)
   }
 }
 
@@ -630,7 +632,7 @@ test "a full log takes more once its oldest page has no kept sample" {
   }
 
   append(full_page)
-  expect contents() == Contents { text: line_of("c", 31 * chunk_capacity - 2) + full_page }
+  expect contents() == intact(line_of("c", 31 * chunk_capacity - 2) + full_page, first: 3)
 }
 
 test "once nothing is kept, the whole capacity fits, wherever the log ended" {
@@ -640,7 +642,7 @@ test "once nothing is kept, the whole capacity fits, wherever the log ended" {
   expect saved_state().bytes_used() == 0
 
   append(line_of("b", 32 * chunk_capacity))
-  expect read_range(1, 2) == Range { samples: [(2, line_of("b", 32 * chunk_capacity))], lost: [] }
+  expect contents(1, 2) == intact(line_of("b", 32 * chunk_capacity), first: 2)
 }
 
 // Page 1 holds the end of sample 2, sample 3 and the start of sample 4.
@@ -651,11 +653,11 @@ test "a lost page is rebuilt once every sample that it may have held is released
   release(3)
   expect saved_state().bytes_used() == chunk_capacity + 6
   expect patrol(16).all(found => found == :lost(first_log_page + 1))
-  expect contents() == Contents { text: "e\n", gaps: [SampleRange { first: 4, last: 4 }] }
+  expect contents() == Contents { samples: [(5, "e\n")], gaps: [gap(4, 4)] }
 
   release(4)
   expect patrol(16) == [:rebuilt(first_log_page + 1)]
-  expect saved_state().lost_pages[1] == 0 and contents() == Contents { text: "e\n" }
+  expect saved_state().lost_pages[1] == 0 and contents() == intact("e\n", first: 5)
 }
 
 test "a lost last page's remainder is skipped, even at the join" {
@@ -669,7 +671,7 @@ test "a lost last page's remainder is skipped, even at the join" {
   }
 
   append("b\n")
-  expect read_range(32, 33) == Range { samples: [(33, "b\n")], lost: [32] }
+  expect contents(32, 33) == Contents { samples: [(33, "b\n")], gaps: [gap(32, 32)] }
 }
 
 // A destroyed slot leaves a page as it was a lap ago, and this puts one back in the same way.
@@ -684,9 +686,10 @@ test "an earlier lap's page is never read, and never misleads a release" {
 
   release(33)
   expect saved_state().bytes_used() == 31 * chunk_capacity
+  stored = intact(lines.join(""), first: 33).samples
   expect contents() == Contents {
-    text: lines[1..stale].join("") + lines[stale + 1..].join(""),
-    gaps: [SampleRange { first: 33 + stale, last: 33 + stale }],
+    samples: stored[1..stale] + stored[stale + 1..],
+    gaps: [gap(33 + stale, 33 + stale)],
   }
 }
 
@@ -700,7 +703,7 @@ test "a reset in an append of two commits across the join spares every kept samp
   pages_written = each(1, 63, 100, 124, 142, 143, 150)
   expect append(long, reset_after: pages_written * page.size) fails memory.Reset {}
   expect contents()
-    == Contents { text: if pages_written < 143 { "kept\n" } else { "kept\n" + long } }
+    == intact(if pages_written < 143 { "kept\n" } else { "kept\n" + long }, first: 51)
 }
 
 test "a release reads few pages" {
@@ -715,14 +718,14 @@ test "the kept samples outlive both copies of the state, wherever the log has wr
   release(35)
   lines = List.filled_by(each(1, 2, 3, 20, 36), at => line_of("{at % 10}", 700))
   append(lines.join(""))
-  before = read_range(36, 99)
+  before = contents(36, 99)
   destroy_state()
 
-  expect read_range(36, 99) == before and contents().gaps == []
+  expect contents(36, 99) == before and contents().gaps == []
   release(40)
   append("next\n")
-  expect read_range(41 + lines.size, 99).samples == [(41 + lines.size, "next\n")]
-  expect contents() == Contents { text: lines.join("") + "next\n" }
+  expect contents(41 + lines.size, 99).samples == [(41 + lines.size, "next\n")]
+  expect contents() == intact(lines.join("") + "next\n", first: 41)
 }
 
 test "a kept sample whose page is lost along with the state is never taken for a released one" {
@@ -733,7 +736,7 @@ test "a kept sample whose page is lost along with the state is never taken for a
   faults.destroy(first_log_page + 5)
   destroy_state()
 
-  expect read_range(6, 99).lost == [6, 38] and read_range(6, 99).samples.size == 31
+  expect contents(6, 99).lost() == [6, 38] and contents(6, 99).samples.size == 31
   expect append(full_page) fails LogFull { .. }
 }
 
@@ -743,7 +746,7 @@ test "a full log's oldest page isn't taken for released text when it's lost with
   append(full_page.repeat(32))
   faults.destroy(first_log_page)
   destroy_state()
-  expect saved_state().released == 0 and read_range(1, 99).lost == [1, 33]
+  expect saved_state().released == 0 and contents(1, 99).lost() == [1, 33]
 }
 
 // A destroyed slot leaves a page blank, and this puts one back in the same way.
@@ -754,7 +757,7 @@ test "a kept sample whose page was never written stays lost, however often the s
   destroy_state()
   append(line_of("a", 32 * chunk_capacity - saved_state().bytes_used()))
   destroy_state()
-  expect contents().gaps == [SampleRange { first: 1, last: 1 }]
+  expect contents().gaps == [gap(1, 1)]
 }
 
 // Each case has the ruined pages, and the longest run of others that the two with text leave.
@@ -769,7 +772,7 @@ test "ruined pages past the log's end are kept without the state, and cost the l
 
   rest = line_of("b", free_pages * chunk_capacity)
   append(rest)
-  expect read_range(2, 99) == Range { samples: [(2, "a\n"), (4, rest)], lost: [3] }
+  expect contents(2, 99) == Contents { samples: [(2, "a\n"), (4, rest)], gaps: [gap(3, 3)] }
   expect Set.of(patrol(16)) == Set.of(ruined.map(index => Finding.lost(first_log_page + index)))
 
   release(4)
@@ -783,11 +786,11 @@ test "an earlier lap's page isn't taken for either end of the log, once the stat
   release(20)
   append(line_of("n", chunk_capacity).repeat(11))
   faults.overwrite(first_log_page + stale, earlier[stale * page.size..][..page.size])
-  before = read_range(21, 99)
+  before = contents(21, 99)
   destroy_state()
 
   release(20)
-  expect read_range(21, 99) == before and before.lost == [33 + stale]
+  expect contents(21, 99) == before and before.lost() == [33 + stale]
 }
 
 test "the numbers outlive the state, even when no released text is left" {
@@ -804,9 +807,9 @@ test "the numbers outlive the state, even when no released text is left" {
 
   destroy_state()
   append("c\n")
-  expect read_range(1, 9) == Range { samples: [(3, "c\n")], lost: [] }
+  expect contents(1, 9) == intact("c\n", first: 3)
   destroy_state()
-  expect read_range(1, 9) == Range { samples: [(3, "c\n")], lost: [] }
+  expect contents(1, 9) == intact("c\n", first: 3)
 }
 
 test "the first page after a release of everything is still reported, if it's lost with the state" {
@@ -817,7 +820,7 @@ test "the first page after a release of everything is still reported, if it's lo
   append("b\n")
   faults.destroy(first_log_page + (pages + 1) % 32)
   destroy_state()
-  expect read_range(pages + 2, 99) == Range { samples: [], lost: [pages + 2] }
+  expect contents(pages + 2, 99) == Contents { samples: [], gaps: [gap(pages + 2, pages + 2)] }
 }
 
 test "a loss that an append has rebuilt doesn't hide a new one in its region" {
@@ -831,7 +834,7 @@ test "a loss that an append has rebuilt doesn't hide a new one in its region" {
   expect before.totals.rebuilt_pages == 1 and before.lost_pages[0] == 0
 
   faults.destroy(first_log_page + 1)
-  expect contents().gaps == [SampleRange { first: 2, last: 2 }]
+  expect contents().gaps == [gap(2, 2)]
   expect saved_state().schedule.heat[0] == before.schedule.heat[0] + 256 * errors_per_ruined_page
 }
 
@@ -851,11 +854,10 @@ fn Tape.append(edit self, lines: [Text]) {
   }
 }
 
-fn Tape.range(self, from: Int, to: Int) -> Range {
+fn Tape.range(self, from: Int, to: Int) -> Contents {
   numbered = List.filled_by(@samples.size, at => (at + 1, @samples[at].1))
-  Range {
+  Contents {
     samples: numbered.filter(((number, _)) => number > @released and from <= number <= to),
-    lost: [],
   }
 }
 
@@ -917,7 +919,7 @@ test "a mission that wraps keeps just what the tape does, and blames only what h
     expect (state.samples, state.released) == (tape.samples.size, tape.released)
     expect state.bytes_used() == tape.bytes_used()
     from = 1 + rng.below(tape.samples.size + 1)
-    expect read_range(from, from + 3) == tape.range(from, from + 3)
+    expect contents(from, from + 3) == tape.range(from, from + 3)
   }
 
   totals = saved_state().totals
@@ -926,10 +928,10 @@ test "a mission that wraps keeps just what the tape does, and blames only what h
     expect totals.recovered_writes == 0 and totals.abandoned_writes == 0
   }
 
-  expect read_range(1, 9999) == tape.range(1, 9999)
+  expect contents(1, 9999) == tape.range(1, 9999)
   destroy_state()
   expect saved_state().released <= tape.released
-  expect read_range(1, 9999) == Tape { ..tape, released: saved_state().released }.range(1, 9999)
+  expect contents(1, 9999) == Tape { ..tape, released: saved_state().released }.range(1, 9999)
 }
 
 // Pages are ruined anywhere, even between a reset and its recovery. The state goes too, at times
@@ -942,7 +944,7 @@ test "whatever is ruined as the log wraps, a kept sample is right or is reported
   var rng = random.new(seed), stored = List<Text>(), released = 0
   for step in 0..12 {
     before = saved_state()
-    readable = read_range(released + 1, 9999).samples
+    readable = contents(released + 1, 9999).samples
     room = max(before.capacity() - before.bytes_used() - chunk_capacity, 0)
     lines = lines_of(edit rng, step, up_to(edit rng, room))
     last = released + up_to(edit rng, stored.size - released)
@@ -966,9 +968,9 @@ test "whatever is ruined as the log wraps, a kept sample is right or is reported
     expect state.samples == stored.size
     expect state.released == released or (is_state_lost and state.released < released)
 
-    found = read_range(1, 9999)
+    found = contents(1, 9999)
     for (number, sample) in found.samples { expect sample == stored[number - 1] }
-    expect (found.samples.map(((number, _)) => number) + found.lost).sorted()
+    expect found.numbers()
       == List.filled_by(stored.size - state.released, at => state.released + at + 1)
     if not is_journal_ruined {
       expect readable.all(sample => sample.0 <= released or found.samples.has(sample))
@@ -1022,14 +1024,14 @@ test "whatever came before, a kept sample that's destroyed along with the state 
   var rng = random.new(seed)
   for step in 0..12 {
     muddle_log(edit rng, step)
-    (state, kept) = (saved_state(), read_range(1, 9999).samples)
+    (state, kept) = (saved_state(), contents(1, 9999).samples)
     if kept.is_empty() { continue }
 
     sound = faults.image()
     newest = state.used_pages() - 1
     serial = if rng.chance(0.6) { newest } else { rng.between(state.first_page, newest) }
     faults.overwrite(state.address_of(serial), rng.bytes(page.size))
-    survivors = read_range(1, 9999).samples
+    survivors = contents(1, 9999).samples
     destroy_state()
 
     // None of these may hide the loss. The release keeps clear of the two limits in NOTES.md.
@@ -1042,9 +1044,9 @@ test "whatever came before, a kept sample that's destroyed along with the state 
 
     if rng.chance(0.3) and not repeats_release { destroy_state() }
 
-    found = read_range(1, 9999)
+    found = contents(1, 9999)
     expect survivors.all(sample => found.samples.has(sample))
-    if survivors != kept { expect found.lost != [] }
+    if survivors != kept { expect found.lost() != [] }
     faults.overwrite(0, sound)
   }
 }
