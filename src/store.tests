@@ -293,39 +293,62 @@ test "a last page that's lost along with the state is still reported" {
 
 data Mission { has_radiation: Bool, has_resets: Bool, has_power_cuts: Bool }
 
-// The model is the text of the samples. Each step may flip a different word in every page, so no
-// word ever has two flips, and then runs a command that a reset or a power cut may interrupt.
+// When a step's faults strike: after this many of the disk's operations, and this many bytes.
+data Timing { power_cut: Size, reset: Size }
+
+// Runs a command through the mission's faults, and returns whether it finished. Each step flips a
+// different word in every page, so no word ever has two flips.
+fn Mission.attempt(
+  self,
+  edit rng: random.Rng,
+  step: Int,
+  timing: Timing,
+  command: fn(
+    Size?,
+  ) fails memory.Reset | io.Error | memory.WrongSize | NotAStore | LogFull | NoSuchSample,
+) -> Bool {
+  Disk.garbles_torn_writes = true
+  if @has_radiation {
+    faults.flip_word_everywhere(step, rng.below(Int.max_value()))
+  }
+
+  if @has_power_cuts { Disk.power_loss_after = timing.power_cut }
+  is_finished = finishes(() => command(if @has_resets { timing.reset } else { none }))
+  if @has_power_cuts { Disk.restart(rng.below(1000)) }
+  is_finished
+}
+
+// The totals blame only what happened.
+fn Mission.check_blame(self) {
+  totals = saved_state().totals
+  expect totals.rebuilt_pages == 0
+  expect (totals.corrected_bits > 0) == @has_radiation
+  if not @has_resets and not @has_power_cuts {
+    expect totals.recovered_writes == 0 and totals.abandoned_writes == 0
+  }
+}
+
+// The model is each text that the samples could have.
 test "a mission loses nothing, and blames only what happened" (mission: Mission, seed: Int) {
   set_time_limit(120s)
   create("probe", 32)
-  Disk.garbles_torn_writes = true
   var rng = random.new(seed), possible: List<Text> = [""]
   for step in 0..10 {
-    if mission.has_radiation { faults.flip_word_everywhere(step, seed +% step) }
-    if mission.has_power_cuts { Disk.power_loss_after = rng.below(40) }
-    cut = rng.below(24) * page.size + faults.cuts[rng.below(faults.cuts.size)]
-    reset_after: Size? = if mission.has_resets { cut } else { none }
-
+    reset = rng.below(24) * page.size + faults.cuts[rng.below(faults.cuts.size)]
+    timing = Timing { power_cut: rng.below(40), reset }
     if rng.chance(0.6) {
       line = line_of("{step}", 2 + rng.below(2000))
       longer = possible.map(text => text + line)
-      possible = if finishes(() => append(line, reset_after)) { longer } else { possible + longer }
+      is_acknowledged = mission.attempt(edit rng, step, timing, cut => append(line, cut))
+      possible = if is_acknowledged { longer } else { possible + longer }
     } else {
-      _ = finishes(() => { _ = patrol(1, reset_after) })
+      _ = mission.attempt(edit rng, step, timing, cut => { _ = patrol(1, cut) })
     }
-
-    if mission.has_power_cuts { Disk.restart(rng.below(1000)) }
   }
 
   found = contents()
   expect found.gaps == [] and possible.has(found.text())
-
-  totals = saved_state().totals
-  expect totals.rebuilt_pages == 0
-  expect (totals.corrected_bits > 0) == mission.has_radiation
-  if not mission.has_resets and not mission.has_power_cuts {
-    expect totals.recovered_writes == 0 and totals.abandoned_writes == 0
-  }
+  mission.check_blame()
 }
 
 fn finishes(
@@ -838,7 +861,7 @@ test "a loss that an append has rebuilt doesn't hide a new one in its region" {
   expect saved_state().schedule.heat[0] == before.schedule.heat[0] + 256 * errors_per_ruined_page
 }
 
-// The ticket's rules for room, on a tape that never ends.
+// A slow model of NOTES.md's rules for room: a tape that never ends. Each sample has its start.
 data Tape { samples: List<(Int, Text)> = [], end: Int = 0, released: Int = 0 }
 
 fn Tape.bytes_used(self) -> Int {
@@ -889,28 +912,23 @@ test "a mission that wraps keeps just what the tape does, and blames only what h
 ) {
   set_time_limit(120s)
   create("probe", 32)
-  Disk.garbles_torn_writes = true
   var rng = random.new(seed), tape = Tape {}
   for step in 0..12 {
     room = 32 * chunk_capacity - tape.bytes_used()
     expect append(line_of("x", room + 1)) fails LogFull { .. }
 
-    if mission.has_radiation { faults.flip_word_everywhere(step, seed +% step) }
-    if mission.has_power_cuts { Disk.power_loss_after = rng.below(300) }
-    cut = rng.below(if step % 2 == 0 { 150 } else { 16 }) * page.size + rng.below(page.size)
-    reset_after: Size? = if mission.has_resets { cut } else { none }
-
+    reset = rng.below(if step % 2 == 0 { 150 } else { 16 }) * page.size + rng.below(page.size)
+    timing = Timing { power_cut: rng.below(300), reset }
     var next = tape, is_acknowledged = false
     if step % 2 == 0 {
       lines = lines_of(edit rng, step, up_to(edit rng, room))
       next.append(lines)
-      is_acknowledged = finishes(() => append(lines.join(""), reset_after))
+      is_acknowledged = mission.attempt(edit rng, step, timing, cut => append(lines.join(""), cut))
     } else {
       next.released += up_to(edit rng, tape.samples.size - tape.released)
-      is_acknowledged = finishes(() => release(next.released, reset_after))
+      is_acknowledged = mission.attempt(edit rng, step, timing, cut => release(next.released, cut))
     }
 
-    if mission.has_power_cuts { Disk.restart(rng.below(1000)) }
     state = saved_state()
     if is_acknowledged or (state.samples, state.released) != (tape.samples.size, tape.released) {
       tape = next
@@ -922,12 +940,7 @@ test "a mission that wraps keeps just what the tape does, and blames only what h
     expect contents(from, from + 3) == tape.range(from, from + 3)
   }
 
-  totals = saved_state().totals
-  expect totals.rebuilt_pages == 0 and (totals.corrected_bits > 0) == mission.has_radiation
-  if not mission.has_resets and not mission.has_power_cuts {
-    expect totals.recovered_writes == 0 and totals.abandoned_writes == 0
-  }
-
+  mission.check_blame()
   expect contents(1, 9999) == tape.range(1, 9999)
   destroy_state()
   expect saved_state().released <= tape.released
@@ -963,7 +976,7 @@ test "whatever is ruined as the log wraps, a kept sample is right or is reported
     if step % 2 == 0 and (is_acknowledged or state.samples > stored.size) { stored.append(lines) }
     if step % 2 == 1 and (is_acknowledged or state.released != before.released) { released = last }
 
-    // A ruined page just after a full one may count as a sample, once the state is lost.
+    // Once the state is lost, a ruined page anywhere in the log counts as one more sample.
     if is_state_lost and state.samples == stored.size + 1 { stored.push("never read") }
     expect state.samples == stored.size
     expect state.released == released or (is_state_lost and state.released < released)
