@@ -1,15 +1,15 @@
+// Tests of the store.
 import io
 import random
 import system { FakeDisk }
 import ./faults
+import ./probe {
+  Contents, append, boot, contents, destroy_state, edge_sizes, finishes, full_page, gap, intact,
+  line_of, lines_of, log_image, patrol, release, saved_state, up_to,
+}
 import ./state { Totals }
 
 with Fs, Disk, FileInfo, FileControl = FakeDisk.new()
-
-fn boot() -> List<Finding> {
-  var store = open("probe")
-  store.take_findings()
-}
 
 test "opening a sound store finds nothing and writes nothing" {
   create("probe", 32)
@@ -61,42 +61,6 @@ test "a store that has lost whole pages from its end is refused" {
   Fs.write_file("probe/memory", faults.image()[..each(0, 10, 100) * page.size])
   expect open("probe") fails memory.WrongSize {}
 }
-
-// What a read gives: each sample with its number and its newline, and the samples that are lost.
-data Contents { samples: List<(Int, Text)>, gaps: List<SampleRange> = [] }
-
-fn Contents.text(self) -> Text { @samples.map(((_, line)) => line).join("") }
-
-fn Contents.lost(self) -> List<Int> {
-  @gaps.flat_map(run => List.filled_by(run.last - run.first + 1, at => run.first + at))
-}
-
-// Every number that the read accounted for, as often as it did.
-fn Contents.numbers(self) -> List<Int> {
-  (@samples.map(((number, _)) => number) + @lost()).sorted()
-}
-
-// What a read should give for these lines, if none is lost and the first has this number.
-fn intact(text: Str, first: Int = 1) -> Contents {
-  lines = text.lines()
-  Contents { samples: List.filled_by(lines.size, at => (first + at, "{lines[at]}\n")) }
-}
-
-fn gap(first: Int, last: Int) -> SampleRange { SampleRange { first, last } }
-
-fn append(lines: Str, reset_after: Size? = none) {
-  var store = open("probe", reset_after)
-  store.append(lines)
-}
-
-fn contents(from: Int = 1, to: Int? = none) -> Contents {
-  var store = open("probe"), samples = List<(Int, Text)>()
-  gaps = store.read((number, sample) => samples.push((number, "{sample.utf8_lossy()}\n")), from, to)
-  Contents { samples, gaps }
-}
-
-// A sample that takes this many bytes of the log.
-fn line_of(letter: Str, size: Size) -> Text { letter.repeat(size - 1) + "\n" }
 
 test "samples come back in order, whatever their sizes" (sizes: List<u16>) {
   create("probe", 32)
@@ -169,19 +133,6 @@ test "a reset in an append of two commits leaves all of it or none" {
     expect contents() == intact("first\n" + long)
   }
 }
-
-fn patrol(rounds: Int, reset_after: Size? = none) -> List<Finding> {
-  var store = open("probe", reset_after)
-  for _ in 0..rounds { _ = store.patrol() }
-  store.take_findings()
-}
-
-fn saved_state() -> State {
-  store = open("probe")
-  store.state
-}
-
-fn log_image() -> List<u8> { copy faults.image()[first_log_page * page.size..] }
 
 test "any 16 rounds restore every page to the bit, however the pages divide into regions" {
   log_pages = each(32, 33, 63, 100)
@@ -266,10 +217,6 @@ test "a round that a reset interrupts is run again" {
   expect store.state.totals.corrected_bits == 64 * 80
 }
 
-fn destroy_state() {
-  for address in layout.state_copies { faults.destroy(address) }
-}
-
 test "the log outlives both copies of the state" {
   create("probe", 32)
   text = each("", "a\nb\n", line_of("a", chunk_capacity), line_of("a", 3000) + "b\n")
@@ -293,7 +240,7 @@ test "a last page that's lost along with the state is still reported" {
 
 data Mission { has_radiation: Bool, has_resets: Bool, has_power_cuts: Bool }
 
-// When a step's faults strike: after this many of the disk's operations, and this many bytes.
+// When a step's faults strike: after this many changes to the disk, and this many bytes.
 data Timing { power_cut: Size, reset: Size }
 
 // Runs a command through the mission's faults, and returns whether it finished. Each step flips a
@@ -349,19 +296,6 @@ test "a mission loses nothing, and blames only what happened" (mission: Mission,
   found = contents()
   expect found.gaps == [] and possible.has(found.text())
   mission.check_blame()
-}
-
-fn finishes(
-  command: fn() fails memory.Reset | io.Error | memory.WrongSize | NotAStore | LogFull | NoSuchSample,
-) -> Bool {
-  command() catch e {
-    match e {
-      memory.Reset(_) | io.Error(_) => return false
-      else => panic("only a reset or a power cut can stop a command")
-    }
-  }
-
-  true
 }
 
 // Damage far beyond the codes: pages are ruined anywhere, even between a reset and its recovery.
@@ -583,16 +517,6 @@ test "damage in any page that a command reads is reported, and heats its region 
   }
 }
 
-// Sizes that put a sample's end before, on and after the end of a page.
-const edge_sizes = [
-  1,
-  5,
-  chunk_capacity / 2,
-  chunk_capacity - 1,
-  chunk_capacity,
-  2 * chunk_capacity,
-]
-
 test "any range is that part of a whole read, whichever pages are lost" (seed: Int) {
   create("probe", 32)
   var rng = random.new(seed)
@@ -634,13 +558,6 @@ test "a short range reads few pages, and counts their flips once" {
   found = store.take_findings()
   expect found != [] and found.all(finding => found.count(other => other == finding) == 1)
 }
-
-fn release(last: Int, reset_after: Size? = none) {
-  var store = open("probe", reset_after)
-  store.release(last)
-}
-
-const full_page = line_of("p", chunk_capacity)
 
 test "a full log takes more once its oldest page has no kept sample" {
   create("probe", 32)
@@ -882,28 +799,6 @@ fn Tape.range(self, from: Int, to: Int) -> Contents {
   Contents {
     samples: numbered.filter(((number, _)) => number > @released and from <= number <= to),
   }
-}
-
-// Lines that take exactly this many bytes, and can't pass for another step's.
-fn lines_of(edit rng: random.Rng, step: Int, bytes: Int) -> List<Text> {
-  var lines = List<Text>(), left = bytes
-  while left > 0 {
-    size = if rng.chance(0.5) {
-      edge_sizes[rng.below(edge_sizes.size)]
-    } else {
-      1 + rng.below(3000)
-    }
-
-    lines.push("{"{step}.{lines.size};".repeat(size).first_bytes(min(size, left) - 1)}\n")
-    left -= min(size, left)
-  }
-
-  lines
-}
-
-// Often the whole range, since the bugs are at its end.
-fn up_to(edit rng: random.Rng, most: Int) -> Int {
-  if rng.chance(0.3) { most } else { rng.below(most + 1) }
 }
 
 test "a mission that wraps keeps just what the tape does, and blames only what happened" (
