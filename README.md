@@ -1,78 +1,146 @@
 # mend
 
-A store for a simulated space probe's sample log. It corrects flipped bits in place, and tells
-radiation damage apart from a write that a reset interrupted.
+`mend` keeps the sample log of a simulated space probe, whose memory is hit by radiation and whose
+computer resets without warning. You store samples in it, one on each line, until you can send them
+home. Meanwhile it corrects flipped bits in place, recovers from writes that a reset interrupted, and
+tells you which of the two happened. If a sample is beyond repair, it tells you that too.
 
-- **Pages** are 1 KiB. Each has 64 interleaved Hamming code words and a CRC-64. Bit *n* belongs to
-  word *n* mod 64, so even a burst of 64 neighboring flips is corrected.
-- **The journal** carries every write and repair through a scratch area. Its two flags say what a
-  reset could have torn, and any other damage is radiation.
-- **The patrol** divides the log into 32 regions. Each round visits two in a fixed sweep, and up to
-  two more where errors have been found lately.
-- **The log** is a ring. Once samples have been sent home and released, appends reuse their pages.
-  A sample keeps its number for good.
+## The everyday job
 
-## Try it
+Run `stet build`, which writes the program to tmp/main, and then `cp tmp/main tmp/mend && cd tmp`. In
+the examples, you type the lines that start with `$`, and the rest is what your terminal shows.
 
-`stet build` writes the program to tmp/main.
+Make a store with 256 pages for its log, and append three samples. An append stores all of its lines or
+none of them.
 
-    cp tmp/main tmp/mend && cd tmp
-    ./mend init probe --pages 256
-    printf 'ice -182.5\ndust 17\n' | ./mend append probe
+    $ ./mend init probe --pages 256
+    $ printf 'ice -182.5\ndust 17\nflux 0.03\n' | ./mend append probe
+    stored 3 samples, 3 in all
 
-    ./mend flip probe 64 300 301 302         # radiation hits the log's first page
-    ./mend patrol probe --rounds 2           # page 64: corrected 3 bits
+Patrol the store regularly, so that flipped bits are corrected before they pile up. Each round checks a
+few of the log's 32 regions. Without `--rounds` it runs 16 rounds, which visit every page.
 
-    echo 'flux 0.03' | ./mend append probe --reset-after 7500   # a reset tears that page
-    ./mend read probe                        # reset: recovered an interrupted write from the journal
+    $ ./mend patrol probe --rounds 2
+    round 1: regions 0 1
+    round 2: regions 2 3
 
-    ./mend read probe -n --from 1 --to 2     # send these home
-    ./mend release probe 2                   # released 2 samples, 1 kept
-    ./mend read probe --release              # or both at once: flux 0.03, released 1 sample, 0 kept
-    echo 'gas 4' | ./mend append probe
+To send samples home, read them. Once they have arrived, release them, so that later appends can reuse
+their room. A sample keeps its number for good, and `-n` shows it.
 
-    ./mend irradiate probe --flips 40 --seed 1
-    ./mend patrol probe                      # 16 rounds, which visit every page
-    ./mend flip probe 65 300 364             # two flips in one code word
-    ./mend patrol probe                      # page 65: beyond repair
-    ./mend status probe
+    $ ./mend read probe -n --to 2
+    1	ice -182.5
+    2	dust 17
+    $ ./mend release probe 2
+    released 2 samples, 1 kept
 
-Each run is one boot of the probe, and begins by recovering. `flip` and `irradiate` don't, so they can
-strike the journal between a reset and its recovery. `--help` lists the options.
+You can also do both in one command.
+
+    $ ./mend read probe --from 3 --release > outbox
+    released 1 sample, 0 kept
+    $ cat outbox
+    flux 0.03
 
 `read --release` prints what `read` would, and then gives up the samples in its range, lost ones
-included. Its last line on standard error says how many. The log gives up its oldest samples first, so
-it's refused if `--from` would skip a kept sample to reach another. Samples count as sent once standard
-output has taken them, so if the radio may fail after that, use `read` and then `release`.
+included. It releases nothing until it has written out the whole range and named the lost samples, and
+its last line on standard error says how many it released. The log gives up its oldest samples first,
+so the command is refused if `--from` would skip a kept sample to reach another. Samples count as sent
+once standard output has taken them, so if the radio may fail after that, use `read` and then `release`.
+
+`./mend status probe` prints the store's totals, and `./mend --help` lists the commands.
+
+## Simulating damage
+
+These examples go on with the same store. `flip` flips the bits that you name in one page, and
+`irradiate` flips bits at random. The patrol corrects them, and so does any command that reads the page.
+
+    $ echo 'gas 4' | ./mend append probe
+    stored 1 sample, 4 in all
+    $ ./mend flip probe 65 300 301 302
+    $ ./mend irradiate probe --flips 2 --seed 1
+    $ ./mend patrol probe | grep page
+    page 183: corrected 1 bit
+    page 224: corrected 1 bit
+    page 65: corrected 3 bits
+
+`--reset-after` resets the computer once a command has written that many bytes. Here it tears the page
+that holds sample 4, and the next command recovers it.
+
+    $ echo 'wind 12' | ./mend append probe --reset-after 7500
+    mend: the computer reset
+    $ ./mend read probe --from 4
+    gas 4
+    wind 12
+    reset: recovered an interrupted write from the journal
+
+Each run is one boot of the probe, and begins by recovering. `flip` and `irradiate` don't, so they can
+strike between a reset and its recovery.
+
+Two flips that are 64 bits apart fall in the same code word, which is more than it can correct. The
+samples in that page are lost, and `read` names them.
+
+    $ ./mend flip probe 65 300 364
+    $ ./mend read probe --from 4
+    page 65: beyond repair
+    samples 4 to 5 are lost
+
+## Exit codes
 
 | Exit code | Meaning |
 |-|-|
-| 0 | Done, even if something had to be mended |
-| 1 | `read` found kept samples missing from its range, or `patrol` found a page beyond repair |
-| 2 | A wrong command line, a `release` past the newest sample, a `read --release` that skips kept samples, a file that isn't a store or has the wrong size, a failure of the disk, samples that `read` couldn't write out, or lost ones that `read --release` couldn't name |
-| 3 | The log is full, and nothing was appended |
-| 4 | The simulated reset happened |
-| 101 | Another command's output couldn't be written, or there's a bug |
+| 0 | The command is done, even if something had to be mended. |
+| 1 | `read` found kept samples missing from its range, or `patrol` found a page beyond repair. |
+| 2 | The command was refused or couldn't finish, for one of the reasons below. |
+| 3 | The log is full, and nothing was appended. |
+| 4 | The simulated reset happened. |
+| 101 | The output of a command other than `read` couldn't be written, or there's a bug. |
+| 141 | The output went to a pipe whose reader had left, as in `read \| head -1` on a large log. |
 
-An `append` that ends with 2, 4 or 101 may still have stored its samples. The count that `status`
+A command is refused for a wrong command line, a `release` past the newest sample, a `read --release`
+that skips kept samples, or a file that isn't a store or has the wrong size. It can't finish if the disk
+fails, if `read` can't write out its samples, or if `read --release` can't name the lost ones.
+
+An `append` that ends with 2, 4, 101 or 141 may still have stored its samples. The count that `status`
 prints tells whether it did, and the messages about resets don't. The same goes for a `release`, which
 is safe to repeat. A `read --release` that ends with 2 or 4 may also have released its range, but only
 after printing all of it, so keep that output.
 
-A store is a folder with one file, `memory`. Pages 0 and 63 are copies of the state, 1 and 2 are the
-journal's flags, 3 to 62 are its scratch area, and the log starts at 64. src/store.stet is the engine,
-and src/page.stet and src/journal.stet begin with the format and the protocol. Stores from before
-`release` existed open as they are, but that older program refuses one that this has written to.
-NOTES.md has the rules for room, and the known limits.
+## How it works
 
-If both copies of the state are destroyed, the store works it out again from the log's pages. They can't
-tell everything, so read "A destroyed state" in NOTES.md before you release anything from such a store.
+- **Pages** are 1 KiB. Each has 64 interleaved Hamming *code words*, which can each correct one flipped
+  bit, and a CRC-64. Bit *n* belongs to word *n* mod 64, so even a burst of 64 neighboring flips is
+  corrected.
+- **The journal** carries every write and repair through a scratch area. A *commit* is a group of pages
+  that it writes together. A page is *torn* if a reset came while it was being written. The journal's
+  two *flags* are pages that are either raised or lowered. They say what a reset could have torn, and
+  any other damage is radiation.
+- **The patrol** visits two regions in each round by a fixed sweep, and up to two more where errors have
+  been found lately.
+- **The log** is a ring of pages, and a sample is *kept* until it's released.
+- **The state** is the page that records where the log ends and what's released. If both of its copies
+  are destroyed, the store works it out again from the log's pages. They can't tell everything, so read
+  "A destroyed state" in NOTES.md before you release anything from such a store.
+
+A store is a folder with one file, `memory`. Pages 0 and 63 are copies of the state, 1 and 2 are the
+journal's flags, 3 to 62 are its scratch area, and the log starts at 64. Stores from before `release`
+existed open as they are, but that older program refuses one that this has written to.
+
+src/store.stet and its parts are the engine, and src/page.stet and src/journal.stet begin with the format
+and the protocol. NOTES.md has the rules for room, and the known limits. `stet prove` checks the proofs,
+and `stet test --scripts` runs the tests.
 
 ## What's proved
 
-A *commit* is a group of pages that the journal writes together. The *state* is the page that records
-where the log ends and what's released. Each of the journal's two *flags* is a page that's either raised
-or lowered, and a page is *torn* if a reset came while it was being written.
+In short, the proofs cover the pages, the journal, what a command saves, and the patrol's schedule:
+- One flipped bit in each code word is always corrected.
+- However many resets come, the journal writes a group of pages whole or not at all.
+- An append or a `release` is only acknowledged once the journal has saved the counts that record it.
+  Appending, patrolling and a plain `read` release nothing.
+- No region goes unvisited for 16 rounds in a row, and the extra visits go where errors have been found.
+
+They rest on the assumptions at the end of this section, such as that radiation flips at most one bit in
+each code word. **It's only tested that the samples which you append are the ones that you read back.**
+Nearly all that happens after worse damage is only tested too. The rest of this section gives the
+details.
 
 **Flipped bits**
 - A page with at most one flipped bit in each code word is mended to exactly the page that was
@@ -148,27 +216,27 @@ There a reset can leave every page that hasn't been synced in any state at all. 
 
 ## What's only tested
 
-- That the engine recovers as soon as it has accepted the file, and puts the right pages in its
-  commits. So it's only tested that an append's text reads back, and that one of several commits is
-  undone whole.
-- That a release frees just the pages that no kept sample touches, that an append which fits in the
-  rest is taken, and that old text in a reused page is never read. Missions that wrap compare the
-  store with a simple model, through resets and power cuts.
-- That `read` prints just the kept samples in its range, and that it and `release` read few pages.
-  test/wrap.sh runs them on a 200 MB log.
-- That `read --release` prints what `read` does, and goes on to release its whole range. test/run.sh
-  runs it with standard output, and then standard error, full or closed.
-- That a recovery rewrites the journal's flipped pages, and that `read`, `release` and `append` save their
-  repairs.
-- That what's found is printed and added to the totals. A reset in the same boot can prevent both.
-- That three or more resets in a row aren't blamed on radiation.
-- That a page beyond repair heats its region, that the damage which those commands meet does too,
-  and that the saved schedule is the next boot's.
-- Damage beyond the model: a lost page costs only its own samples, a ruined journal gives no wrong
-  sample and takes back no finished write, and the log outlives every page before it, wherever it has
+The tests check each of these, and no proof does.
+
+- The engine recovers as soon as it has accepted the file, and puts the right pages in its commits. So
+  an append's text reads back, and one that takes several commits is undone whole.
+- A release frees just the pages that no kept sample touches, an append which fits in the rest is taken,
+  and old text in a reused page is never read. Random missions that wrap the log compare the store with
+  a simple model, through resets and power cuts.
+- `read` prints just the kept samples in its range, and it and `release` read few pages. test/wrap.sh
+  runs them on a 200 MB log.
+- `read --release` prints what `read` does, and goes on to release its whole range. test/run.sh runs it
+  with standard output, and then standard error, full or closed.
+- A recovery rewrites the journal's flipped pages, and `read`, `release` and `append` save their repairs.
+- What's found is printed and added to the totals, though a reset in the same boot can prevent both.
+- Three or more resets in a row aren't blamed on radiation.
+- A page beyond repair heats its region, and so does the damage that `read`, `release` and `append`
+  meet. The saved schedule is the next boot's.
+- After damage beyond the model, a lost page costs only its own samples, and a ruined journal gives no
+  wrong sample and takes back no finished write. The log outlives every page before it, wherever it has
   wrapped. NOTES.md says what can go wrong once both copies of the state are lost.
-- The file beneath the model. The tests simulate power cuts, kills, failing disks and two commands at
-  once, and test/mission.sh kills the real program.
+- The real file behaves as the model says. The tests simulate power cuts, kills, failing disks and two
+  commands at once, and test/mission.sh kills the real program.
 
 ## What's checked at run time
 
